@@ -8,12 +8,15 @@ pub data Receipt { through: Int = 0, missing: Set<Int> = Set() }
 pub fn Receipt.covers(self, number: Int) -> Bool { number <= @through and not @missing.has(number) }
 
 // Receipts can reach the log in any order, so an old one must never undo a newer one.
-pub fn Receipt.merged(self, other: Receipt) -> Receipt {
+pub fn Receipt.merge(edit self, other: Receipt) {
   claim every number: Int {
-    result.covers(number) == (@covers(number) or other.covers(number))
+    @covers(number) == ((old self).covers(number) or other.covers(number))
   }
 
-  var missing = @missing.union(other.missing)
-  missing.retain(number => not @covers(number) and not other.covers(number))
-  Receipt { through: max(@through, other.through), missing }
+  @missing.retain(number => not other.covers(number))
+  for number in other.missing {
+    if number > @through { @missing.add(number) }
+  }
+
+  @through = max(@through, other.through)
 }

@@ -6,6 +6,9 @@ test "a receipt covers everything up to its end, apart from the gaps" {
 test "an old receipt adds nothing to a newer one, whichever comes first" {
   older = Receipt { through: 3, missing: Set.of([1, 2, 3]) }
   newer = Receipt { through: 5, missing: Set.of([2, 5]) }
-  expect older.merged(newer) == newer
-  expect newer.merged(older) == newer
+  for (first, second) in [(older, newer), (newer, older)] {
+    var merged = copy first
+    merged.merge(second)
+    expect merged == newer
+  }
 }

@@ -1,0 +1,63 @@
+// A request from a client that has the replies to the numbers in `received`, and no others.
+fn request(session: SessionId, number: Int, change: Edit, received: [Int] = []) -> Command {
+  :request(RequestId { session, number }, change, receipt_for(received))
+}
+
+fn receipt_for(received: [Int]) -> Receipt {
+  var receipt = Receipt { through: received.max() else 0 }
+  for number in 1..=receipt.through {
+    if not received.has(number) { receipt.missing.add(number) }
+  }
+
+  receipt
+}
+
+fn Machine.verdict(edit self, command: Command) -> Verdict {
+  :decided(_, verdict) = @apply(command) else panic("the command should be a request")
+  verdict
+}
+
+fn with_one_session() -> Machine {
+  var machine = Machine()
+  _ = machine.apply(:open)
+  machine
+}
+
+test "a retry gets the original answer, though the list has moved on" {
+  var machine = with_one_session()
+  expect machine.verdict(request(1, 1, :remove(0))) == :executed(:out_of_range(0))
+  expect machine.verdict(request(1, 2, :append("milk"))) == :executed(:added(0))
+  expect machine.verdict(request(1, 1, :remove(0))) == :replayed(:out_of_range(0))
+  expect machine.verdict(request(1, 2, :append("milk"))) == :replayed(:added(0))
+  expect machine.items == ["milk"]
+}
+
+test "each session has its own request numbers" {
+  var machine = with_one_session()
+  expect machine.apply(:open) == :opened(2)
+  expect machine.verdict(request(1, 1, :append("milk"))) == :executed(:added(0))
+  expect machine.verdict(request(2, 1, :append("milk"))) == :executed(:added(1))
+}
+
+test "a receipt frees just the replies that it covers, and a late copy is then refused" {
+  var machine = with_one_session()
+  for number in 1..=3 { _ = machine.verdict(request(1, number, :append("milk"))) }
+  expect machine.apply(:report(1, receipt_for([1, 3]))) == :reported
+  expect machine.sessions[1].replies.keys() == [2]
+  expect machine.verdict(request(1, 3, :append("milk"))) == :refused(:already_received)
+  expect machine.verdict(request(1, 2, :append("milk"))) == :replayed(:added(1))
+  expect machine.items.size == 3
+}
+
+test "a request that was overtaken by later ones still runs" {
+  var machine = with_one_session()
+  _ = machine.verdict(request(1, 2, :append("eggs")))
+  _ = machine.verdict(request(1, 3, :append("tea"), received: [2]))
+  expect machine.verdict(request(1, 1, :append("milk"))) == :executed(:added(2))
+}
+
+test "a request for a session that isn't in the table is refused" {
+  var machine = with_one_session()
+  expect machine.verdict(request(7, 1, :append("milk"))) == :refused(:expired)
+  expect machine.items.is_empty()
+}
