@@ -1,5 +1,6 @@
 // The replicated state: the list, and the table of sessions that guards it. A Machine sees nothing
-// but the log's entries, so replicas that apply the same log are in the same state.
+// but the log's entries, not even a clock or a setting, so replicas that apply the same log expire
+// the same sessions at the same positions.
 import ./edits { Answer, Edit }
 import ./receipts { Receipt }
 
@@ -8,8 +9,8 @@ pub type SessionId = Int
 pub data RequestId { session: SessionId, number: Int }
 
 pub type Command =
-  | tick
-  | open
+  | tick            // Only carries a timestamp, so that sessions expire while the log is quiet.
+  | open(Duration)  // The session's timeout is in the log, so that replicas can't disagree on it.
   | request(RequestId, Edit, Receipt)
   | report(SessionId, Receipt)  // For a client that has no request to carry its receipt.
 
@@ -21,10 +22,19 @@ pub type Refusal =
 
 pub type Outcome = ticked | opened(SessionId) | decided(RequestId, Verdict) | reported
 
-pub data Session { received: Receipt = Receipt {}, replies: Map<Int, Answer> = Map() }
+// What one entry did. Sessions expire first, and then the entry's command runs.
+pub data Applied { expired: List<SessionId>, outcome: Outcome }
+
+pub data Session {
+  timeout: Duration,
+  last_heard: Moment,
+  received: Receipt = Receipt {},
+  replies: Map<Int, Answer> = Map(),
+}
 
 pub type Machine {
-  pub readonly position: Size = 0,  // How many entries have been applied.
+  pub readonly position: Size = 0,             // How many entries have been applied.
+  pub readonly time: Moment = Moment.epoch(),  // The latest timestamp among them.
   pub readonly items: List<Text> = [],
   pub readonly sessions: Map<SessionId, Session> = Map(),
   // Every request that has ever run, with its original answer. Only the proofs keep this.
@@ -46,11 +56,11 @@ pub type Machine {
 
 pub fn Machine.new() -> Machine { Machine {} }
 
-pub fn Machine.apply(edit self, command: Command) -> Outcome {
-  claim @position == old @position + 1
+pub fn Machine.apply(edit self, stamp: Moment, command: Command) -> Applied {
+  claim @position == old @position + 1 and @time == max(old @time, stamp)
 
   // The list changes only when a request runs, and then it's for the first time.
-  claim if result is :decided(id, :executed(answer)) {
+  claim if result.outcome is :decided(id, :executed(answer)) {
     not (old @history).has(id)
       and @history == (old @history).with_entry(id, answer)
       and command is :request(asked, change, _)
@@ -61,34 +71,106 @@ pub fn Machine.apply(edit self, command: Command) -> Outcome {
   }
 
   // A replayed answer is the original.
-  claim if result is :decided(id, :replayed(answer)) { (old @history).get(id) == answer }
+  claim if result.outcome is :decided(id, :replayed(answer)) { (old @history).get(id) == answer }
+
+  // A request is refused if its session is gone or its reply was reported, and never otherwise.
+  claim if command is :request(id, _, _) {
+    result.outcome is :decided(decided, verdict)
+      and decided == id
+      and (verdict is :refused(:expired)) == (not @sessions.has(id.session))
+      and (verdict is :refused(:already_received))
+        == (@sessions.get(id.session) is some(session) and session.received.covers(id.number))
+  }
+
+  // A session expires at the first entry that finds it idle for its whole timeout.
+  claim every id, session in old @sessions {
+    @sessions.has(id) == (@time - session.last_heard < session.timeout)
+  }
+
+  claim every id: SessionId {
+    result.expired.has(id) == ((old @sessions).has(id) and not @sessions.has(id))
+  }
+
+  // A new session has a new id, so one that has expired never comes back.
+  claim every id, _ in @sessions {
+    (old @sessions).has(id) or id == @position and command is :open(_)
+  }
+
+  claim if command is :open(timeout) {
+    result.outcome == :opened(@position)
+      and @sessions.get(@position) == Session { timeout, last_heard: @time }
+  }
+
+  // Only a session's own commands keep it alive, or free its replies.
+  claim every id, before in old @sessions {
+    if @sessions.get(id) is some(after) {
+      if receipt_from(id, command) is some(receipt) {
+        after.timeout == before.timeout and after.last_heard == @time and every number: Int {
+          after.received.covers(number)
+            == (before.received.covers(number) or receipt.covers(number))
+        }
+      } else {
+        identical(after, before)
+      }
+    }
+  }
 
   @position += 1
-  match command {
+  @time = max(@time, stamp)
+  expired = expire(edit @sessions, @time)
+  outcome: Outcome = match command {
     :tick => :ticked
-    :open => {
-      @sessions[@position] = Session {}
+    :open(timeout) => {
+      @sessions[@position] = Session { timeout, last_heard: @time }
       :opened(@position)
     }
     :request(id, change, receipt) => {
-      edit session = @sessions.get(id.session) else return :decided(id, :refused(:expired))
-      session.accept(receipt)
-      verdict = session.decide(id.number, change, edit @items)
+      var verdict: Verdict = :refused(:expired)
+      if edit @sessions.get(id.session) is some(session) {
+        session.hear(receipt, @time)
+        verdict = session.decide(id.number, change, edit @items)
+      }
+
       @history = proof_only(
         if verdict is :executed(answer) { @history.with_entry(id, answer) } else { @history },
       )
       :decided(id, verdict)
     }
     :report(id, receipt) => {
-      if edit @sessions.get(id) is some(session) { session.accept(receipt) }
+      if edit @sessions.get(id) is some(session) { session.hear(receipt, @time) }
       :reported
     }
   }
+
+  Applied { expired, outcome }
 }
+
+// The receipt in this command, if the command comes from that session.
+pub spec fn receipt_from(session: SessionId, command: Command) -> Receipt? {
+  match command {
+    :request(id, _, receipt) if id.session == session => receipt
+    :report(id, receipt) if id == session => receipt
+    else => none
+  }
+}
+
+// Whether an entry with this timestamp would expire a session.
+pub fn Machine.has_idle_session(self, stamp: Moment) -> Bool {
+  @sessions.any((_, session) => session.is_idle(stamp))
+}
+
+fn expire(edit sessions: Map<SessionId, Session>, now: Moment) -> List<SessionId> {
+  expired = sessions.filter_map((id, session) => if session.is_idle(now) { id } else { none })
+  if not expired.is_empty() { sessions.retain((_, session) => not session.is_idle(now)) }
+  expired
+}
+
+fn Session.is_idle(self, now: Moment) -> Bool { now - @last_heard >= @timeout }
 
 // Frees the replies that the client has. The receipt stays in their place, because a copy of one of
 // those requests may still be on its way, and must not look new.
-fn Session.accept(edit self, receipt: Receipt) {
+fn Session.hear(edit self, receipt: Receipt, now: Moment) {
+  @last_heard = now
   @received.merge(receipt)
   @replies.retain((number, _) => not receipt.covers(number))
 }

@@ -12,14 +12,17 @@ fn receipt_for(received: [Int]) -> Receipt {
   receipt
 }
 
-fn Machine.verdict(edit self, command: Command) -> Verdict {
-  :decided(_, verdict) = @apply(command) else panic("the command should be a request")
+fn at(time: Duration) -> Moment { Moment.epoch() + time }
+
+fn Machine.verdict(edit self, command: Command, time: Duration = 0s) -> Verdict {
+  :decided(_, verdict) =
+    @apply(at(time), command).outcome else panic("the command should be a request")
   verdict
 }
 
 fn with_one_session() -> Machine {
   var machine = Machine()
-  _ = machine.apply(:open)
+  _ = machine.apply(at(0s), :open(10s))
   machine
 }
 
@@ -34,7 +37,7 @@ test "a retry gets the original answer, though the list has moved on" {
 
 test "each session has its own request numbers" {
   var machine = with_one_session()
-  expect machine.apply(:open) == :opened(2)
+  expect machine.apply(at(0s), :open(10s)).outcome == :opened(2)
   expect machine.verdict(request(1, 1, :append("milk"))) == :executed(:added(0))
   expect machine.verdict(request(2, 1, :append("milk"))) == :executed(:added(1))
 }
@@ -42,7 +45,7 @@ test "each session has its own request numbers" {
 test "a receipt frees just the replies that it covers, and a late copy is then refused" {
   var machine = with_one_session()
   for number in 1..=3 { _ = machine.verdict(request(1, number, :append("milk"))) }
-  expect machine.apply(:report(1, receipt_for([1, 3]))) == :reported
+  expect machine.apply(at(0s), :report(1, receipt_for([1, 3]))).outcome == :reported
   expect machine.sessions[1].replies.keys() == [2]
   expect machine.verdict(request(1, 3, :append("milk"))) == :refused(:already_received)
   expect machine.verdict(request(1, 2, :append("milk"))) == :replayed(:added(1))
@@ -60,4 +63,37 @@ test "a request for a session that isn't in the table is refused" {
   var machine = with_one_session()
   expect machine.verdict(request(7, 1, :append("milk"))) == :refused(:expired)
   expect machine.items.is_empty()
+}
+
+test "a session expires when it has been idle for exactly its timeout" {
+  var machine = with_one_session()
+  _ = machine.verdict(request(1, 1, :append("milk")), time: 5s)
+  expect not machine.has_idle_session(at(15s - 1us)) and machine.has_idle_session(at(15s))
+  expect machine.apply(at(15s - 1us), :tick).expired.is_empty()
+  expect machine.apply(at(15s), :tick).expired == [1]
+  expect machine.verdict(request(1, 1, :append("milk")), time: 15s) == :refused(:expired)
+  expect machine.items == ["milk"]
+}
+
+test "a retry that comes too late expires its own session, and is refused" {
+  var machine = with_one_session()
+  _ = machine.verdict(request(1, 1, :append("milk")))
+  applied = machine.apply(at(each(10s, 1_000_000h)), request(1, 1, :append("milk")))
+  expect applied.expired == [1] and applied.outcome is :decided(_, :refused(:expired))
+  expect machine.items == ["milk"]
+}
+
+test "a timestamp from the past doesn't shorten a session's life" {
+  var machine = with_one_session()
+  _ = machine.apply(at(9s), :tick)
+  _ = machine.verdict(request(1, 1, :append("milk")), time: 1s)
+  expect machine.apply(at(18s), :tick).expired.is_empty()
+  expect machine.apply(at(19s), :tick).expired == [1]
+}
+
+test "a late copy of an open doesn't bring an expired session back" {
+  var machine = with_one_session()
+  _ = machine.verdict(request(1, 1, :append("milk")))
+  expect machine.apply(at(10s), :open(10s)) == Applied { expired: [1], outcome: :opened(3) }
+  expect machine.verdict(request(1, 1, :append("milk")), time: 10s) == :refused(:expired)
 }
