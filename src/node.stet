@@ -1,22 +1,49 @@
 // The rules that each node follows, which are Raft's. A node does no input or output: each call
 // adds to a list of effects, which its driver carries out afterward.
 import random
+import ./machine { Applied, Command, Machine, Outcome }
 
 const heartbeat_interval = 50ms
 const min_election_timeout = 150ms
 
 pub type NodeId = Size  // From 0.
+pub type ClientId = Size
+
+// Log positions count from 1, so a position is also the size of the log up to there.
+pub data Entry { term: Int, stamp: Moment, command: Command, client: ClientId? }
 
 pub data Message { term: Int, body: Body }
 
-pub type Body = vote_request | vote | heartbeat
+pub type Body =
+  | vote_request(LogEnd)
+  | vote
+  | append(Append)
+  | accepted(Size)  // The follower's log matches the leader's up to this position.
+  | rejected(Size)  // The leader should try again with the entries after this position.
 
-pub type Effect = send(NodeId, Message) | elected(Int)
+pub data LogEnd { term: Int, position: Size }
+pub data Append { after: LogEnd, entries: List<Entry>, committed: Size }
+
+pub type Reply = done(Outcome) | redirect(NodeId)
+
+pub type Effect =
+  | send(NodeId, Message)
+  | reply(ClientId, Reply)
+  | elected(Int)
+  | applied(Size, Entry, Applied)
 
 pub type Role =
   | follower(NodeId?)       // The leader, if this node has heard from one in this term.
   | candidate(Set<NodeId>)  // Who has voted for it.
-  | leader
+  | leader(Map<NodeId, Follower>)
+
+// What a leader knows of one follower.
+pub data Follower {
+  matched: Size = 0,  // Its log is known to match up to here.
+  assumed: Size,      // The next append starts after this position.
+  is_awaited: Bool = false,
+  until_heartbeat: Duration = 0s,
+}
 
 pub type Node {
   pub readonly id: NodeId,
@@ -26,10 +53,14 @@ pub type Node {
   // These are on disk before any effect is carried out, so they survive a crash.
   pub readonly term: Int = 0,
   pub readonly voted_for: NodeId? = none,
+  pub readonly log: List<Entry> = [],
 
   // These are lost in a crash.
   pub readonly role: Role = :follower(none),
-  timer: Duration = 0s,
+  // An entry is applied as soon as it's known to be committed, so `machine.position` is the commit
+  // position too.
+  pub readonly machine: Machine = Machine(),
+  until_election: Duration = 0s,
 }
   // A node never goes back to an earlier term, or votes twice in one, even across a crash.
   claim every method {
@@ -45,19 +76,42 @@ pub fn Node.new(id: NodeId, cluster_size: Size, take rng: random.Rng) -> Node {
   node
 }
 
-// Forgets all that a crash would lose.
+// Forgets all that a crash would lose. The list and the sessions are rebuilt from the log, once a
+// leader says how much of it is committed.
 pub fn Node.restart(edit self) {
   @role = :follower(none)
+  @machine = Machine()
   @reset_election_timer()
 }
 
-pub fn Node.is_leader(self) -> Bool { @role is :leader }
+pub fn Node.is_leader(self) -> Bool { @role is :leader(_) }
 
-// Lets some time pass.
-pub fn Node.tick(edit self, elapsed: Duration, edit effects: List<Effect>) {
-  @timer -= elapsed
-  if @timer > 0s { return }
-  if @is_leader() { @send_heartbeats(edit effects) } else { @stand_for_election(edit effects) }
+// Lets some time pass. `clock` is this node's own wall clock, which is only used to stamp entries.
+pub fn Node.tick(edit self, elapsed: Duration, clock: Moment, edit effects: List<Effect>) {
+  if @is_leader() {
+    // A new leader can't commit the entries that it inherited until one of its own follows them.
+    if @log_end().term != @term { @append(:tick, none, clock, edit effects) }
+    @replicate(elapsed, edit effects)
+  } else {
+    @until_election -= elapsed
+    if @until_election <= 0s { @stand_for_election(edit effects) }
+  }
+}
+
+// Takes a client's command. Even a retry goes through the log, since this node may have been
+// replaced without knowing it, and then its table is out of date.
+pub fn Node.submit(
+  edit self,
+  client: ClientId,
+  take command: Command,
+  clock: Moment,
+  edit effects: List<Effect>,
+) {
+  match @role {
+    :leader(_) => @append(command, client, clock, edit effects)
+    :follower(some(leader)) => effects.push(:reply(client, :redirect(leader)))
+    :follower(none) | :candidate(_) => {}  // The client will time out, and try another node.
+  }
 }
 
 pub fn Node.stand_for_election(edit self, edit effects: List<Effect>) {
@@ -65,7 +119,7 @@ pub fn Node.stand_for_election(edit self, edit effects: List<Effect>) {
   @voted_for = @id
   @role = :candidate(Set())
   @reset_election_timer()
-  for peer in @peers() { @send(peer, :vote_request, edit effects) }
+  for peer in @peers() { @send(peer, :vote_request(@log_end()), edit effects) }
   @count_vote(@id, edit effects)
 }
 
@@ -80,37 +134,149 @@ pub fn Node.receive(edit self, from: NodeId, message: Message, edit effects: Lis
   }
 
   match message.body {
-    :vote_request => if @may_vote_for(from) {
+    :vote_request(end) => if @may_vote_for(from, end) {
       @voted_for = from
       @reset_election_timer()
       @send(from, :vote, edit effects)
     }
     :vote => @count_vote(from, edit effects)
-    :heartbeat => {
+    :append(append) => {
       @role = :follower(from)
       @reset_election_timer()
+      answer = @follow(append, edit effects)
+      @send(from, answer, edit effects)
+    }
+    :accepted(position) => if edit @role.follower_at(from) is some(follower) {
+      follower.matched = max(follower.matched, position)
+      follower.assumed = max(follower.assumed, position)
+      follower.is_awaited = false
+      @commit_by_majority(edit effects)
+    }
+    :rejected(position) => if edit @role.follower_at(from) is some(follower) {
+      follower.assumed = max(follower.matched, min(follower.assumed, position))
+      follower.is_awaited = false
     }
   }
 }
 
-fn Node.may_vote_for(self, candidate: NodeId) -> Bool {
-  @voted_for is none or @voted_for == candidate
+// A candidate whose log is behind this one might lack a committed entry.
+fn Node.may_vote_for(self, candidate: NodeId, theirs: LogEnd) -> Bool {
+  ours = @log_end()
+  (@voted_for is none or @voted_for == candidate)
+    and (theirs.term, theirs.position) >= (ours.term, ours.position)
 }
 
 fn Node.count_vote(edit self, voter: NodeId, edit effects: List<Effect>) {
   if edit @role is :candidate(voters) {
     voters.add(voter)
     if not is_majority(voters.size, @cluster_size) { return }
-    @role = :leader
+    @role = :leader(Map.of(@peers(), peer => (peer, Follower { assumed: @log.size })))
     effects.push(:elected(@term))
-    @send_heartbeats(edit effects)
   }
 }
 
-fn Node.send_heartbeats(edit self, edit effects: List<Effect>) {
-  @timer = heartbeat_interval
-  for peer in @peers() { @send(peer, :heartbeat, edit effects) }
+fn Node.append(
+  edit self,
+  take command: Command,
+  client: ClientId?,
+  clock: Moment,
+  edit effects: List<Effect>,
+) {
+  @log.push(Entry { term: @term, stamp: clock, command, client })
+  @commit_by_majority(edit effects)  // A leader with no followers is a majority by itself.
 }
+
+// A follower gets new entries only when it has answered the last append. Until then it gets empty
+// heartbeats, so that one that's down isn't sent an ever longer backlog.
+fn Node.replicate(edit self, elapsed: Duration, edit effects: List<Effect>) {
+  if edit @role is :leader(followers) {
+    for peer, edit follower in followers {
+      follower.until_heartbeat -= elapsed
+      has_news = not follower.is_awaited and follower.assumed < @log.size
+      if not has_news and follower.until_heartbeat > 0s { continue }
+      append = Append {
+        after: end_of(@log[..follower.assumed]),
+        entries: if has_news { copy @log[follower.assumed..] } else { [] },
+        committed: @machine.position,
+      }
+
+      effects.push(:send(peer, Message { term: @term, body: :append(append) }))
+      follower.is_awaited = true
+      follower.until_heartbeat = heartbeat_interval
+    }
+  }
+}
+
+// Takes a leader's entries, and returns the answer for it.
+fn Node.follow(edit self, append: Append, edit effects: List<Effect>) -> Body {
+  start = append.after.position
+  if start > @log.size { return :rejected(@log.size) }
+  ours = end_of(@log[..start])
+  if ours.term != append.after.term {
+    // Skip back over that whole term, and not an entry at a time.
+    return :rejected(@log.partition_point(entry => entry.term < ours.term))
+  }
+
+  // An append may be late or repeated, so only a real conflict removes entries.
+  for offset, entry in append.entries {
+    at = start + offset
+    if at < @log.size {
+      if @log[at].term == entry.term { continue }
+      if at < @machine.position { panic("a leader contradicted a committed entry") }
+      @log.truncate(at)
+    }
+
+    @log.push(entry)
+  }
+
+  matched = start + append.entries.size
+  @apply_up_to(min(append.committed, matched), edit effects)
+  :accepted(matched)
+}
+
+fn Node.commit_by_majority(edit self, edit effects: List<Effect>) {
+  :leader(followers) = @role else return
+  held = followers.map((_, follower) => follower.matched) + [@log.size]
+  position = held_by_majority(held)
+
+  // An entry from an earlier term can still be replaced, even if a majority has it.
+  if end_of(@log[..position]).term == @term { @apply_up_to(position, edit effects) }
+}
+
+// The last position that a majority has, given how far each node's log matches.
+fn held_by_majority(held: [Size]) -> Size {
+  claim result == 0 or 2 * held.count(size => size >= result) > held.size
+
+  var best: Size = 0
+  for position in held {
+    if position > best and is_majority(held.count(size => size >= position), held.size) {
+      best = position
+    }
+  }
+
+  best
+}
+
+// Only the leader that took a command replies to it. If that leader is gone by then, the command
+// still runs, and its client has to retry to get the answer.
+fn Node.apply_up_to(edit self, position: Size, edit effects: List<Effect>) {
+  for at in @machine.position..position {
+    entry = @log[at]
+    applied = @machine.apply(entry.stamp, entry.command)
+    effects.push(:applied(at + 1, entry, applied))
+    if @is_leader() and entry.term == @term and entry.client is some(client) {
+      effects.push(:reply(client, :done(applied.outcome)))
+    }
+  }
+}
+
+fn Role.follower_at(self, id: NodeId) -> edit Follower? {
+  if edit self is :leader(followers) { followers.get(id) } else { none }
+}
+
+fn Node.log_end(self) -> LogEnd { end_of(@log) }
+
+fn end_of(log: [Entry]) -> LogEnd { LogEnd { term: log.last()?.term else 0, position: log.size } }
 
 fn is_majority(count: Size, cluster_size: Size) -> Bool {
   // Any two majorities have a node in common.
@@ -121,7 +287,7 @@ fn is_majority(count: Size, cluster_size: Size) -> Bool {
 
 // The timeout is random so that two nodes seldom stand at once, and split the vote.
 fn Node.reset_election_timer(edit self) {
-  @timer = min_election_timeout + 1ms * @rng.below(min_election_timeout.ms())
+  @until_election = min_election_timeout + 1ms * @rng.below(min_election_timeout.ms())
 }
 
 fn Node.peers(self) -> List<NodeId> {

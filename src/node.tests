@@ -1,7 +1,10 @@
+import ./machine { RequestId }
+import ./receipts { Receipt }
+
 data Letter { from: NodeId, to: NodeId, message: Message }
 
 // Some nodes, and the messages between them, which a test delivers by hand.
-type Bench { nodes: List<Node>, letters: List<Letter> = [] }
+type Bench { nodes: List<Node>, letters: List<Letter> = [], replies: List<Reply> = [] }
 
 fn Bench.new(size: Size) -> Bench {
   Bench { nodes: List.filled_by(size, id => Node(id, size, random.stream(1, id))) }
@@ -12,6 +15,7 @@ fn Bench.act(edit self, id: NodeId, action: fn(edit Node, edit List<Effect>)) {
   action(edit @nodes[id], edit effects)
   for effect in effects {
     if effect is :send(to, message) { @letters.push(Letter { from: id, to, message }) }
+    if effect is :reply(_, reply) { @replies.push(reply) }
   }
 }
 
@@ -20,7 +24,11 @@ fn Bench.stand(edit self, id: NodeId) {
 }
 
 fn Bench.tick(edit self, id: NodeId, elapsed: Duration) {
-  @act(id, (edit node, edit effects) => node.tick(elapsed, edit effects))
+  @act(id, (edit node, edit effects) => node.tick(elapsed, Moment.epoch(), edit effects))
+}
+
+fn Bench.submit(edit self, id: NodeId, command: Command) {
+  @act(id, (edit node, edit effects) => node.submit(0, command, Moment.epoch(), edit effects))
 }
 
 fn Bench.deliver(edit self, letter: Letter) {
@@ -43,12 +51,36 @@ fn Bench.elect(edit self, id: NodeId, group: [NodeId]) {
   @exchange(group)
 }
 
+// Gives the leader enough heartbeats to bring the group up to date.
+fn Bench.catch_up(edit self, leader: NodeId, group: [NodeId]) {
+  for _ in 0..5 {
+    @tick(leader, heartbeat_interval)
+    @exchange(group)
+  }
+}
+
+// Three nodes. Node 0 leads, and all have applied its tick and the opening of session 2.
+fn Bench.with_session() -> Bench {
+  var bench = Bench(3)
+  bench.elect(0, [0, 1, 2])
+  bench.catch_up(0, [0, 1, 2])
+  bench.submit(0, :open(10s))
+  bench.catch_up(0, [0, 1, 2])
+  bench.replies.clear()
+  bench
+}
+
+const first_request = RequestId { session: 2, number: 1 }
+
+fn add(item: Str) -> Command { :request(first_request, :append(item), Receipt {}) }
+
 test "a node that hears from no leader stands, and a majority elects it" {
   var bench = Bench(3)
   bench.tick(0, 149ms)
   expect bench.letters.is_empty()
   bench.tick(0, 151ms)
   bench.exchange([0, 1])
+  bench.catch_up(0, [0, 1])
   expect bench.nodes[0].is_leader() and bench.nodes[1].role == :follower(0)
 }
 
@@ -79,4 +111,59 @@ test "a leader steps down for a later term" {
   bench.elect(0, [0, 1, 2])
   bench.elect(1, [0, 1, 2])
   expect bench.nodes.map(node => node.is_leader()) == [false, true, false]
+}
+
+test "a request is answered only once a majority has it" {
+  var bench = Bench.with_session()
+  bench.submit(0, add("milk"))
+  bench.catch_up(0, [0])
+  expect bench.replies.is_empty() and bench.nodes[0].machine.items.is_empty()
+  bench.catch_up(0, [0, 2])
+  expect bench.replies == [:done(:decided(first_request, :executed(:added(0))))]
+}
+
+test "a follower points a client to the leader" {
+  var bench = Bench.with_session()
+  bench.submit(1, add("milk"))
+  expect bench.replies == [:redirect(0)] and bench.nodes[1].log.size == 2
+}
+
+test "the next leader replays a request that it inherited" {
+  var bench = Bench.with_session()
+  bench.submit(0, add("milk"))
+  bench.tick(0, 1ms)
+  bench.deliver(bench.letters[0])  // Node 1 gets the entry, but node 0 never hears of that.
+  bench.elect(1, [1, 2])
+  bench.submit(1, add("milk"))
+  bench.catch_up(1, [1, 2])
+  expect bench.replies == [:done(:decided(first_request, :replayed(:added(0))))]
+  expect bench.nodes[2].machine.items == ["milk"]
+}
+
+test "a node that lacks a committed entry can't be elected" {
+  var bench = Bench.with_session()
+  bench.submit(0, add("milk"))
+  bench.catch_up(0, [0, 1])
+  bench.elect(2, [0, 1, 2])
+  expect not bench.nodes[2].is_leader()
+}
+
+test "a deposed leader's uncommitted entries are replaced" {
+  var bench = Bench.with_session()
+  bench.submit(0, add("lost"))
+  bench.elect(1, [1, 2])
+  bench.submit(1, add("kept"))
+  bench.catch_up(1, [0, 1, 2])
+  expect bench.nodes.all(node => node.log == bench.nodes[1].log and node.machine.items == ["kept"])
+}
+
+test "a restarted node rebuilds its list and its sessions from the log" {
+  var bench = Bench.with_session()
+  bench.submit(0, add("milk"))
+  bench.catch_up(0, [0, 1, 2])
+  bench.nodes[2].restart()
+  expect bench.nodes[2].machine.sessions.is_empty()
+  bench.catch_up(0, [0, 1, 2])
+  expect bench.nodes[2].machine.items == ["milk"]
+  expect bench.nodes[2].machine.sessions == bench.nodes[0].machine.sessions
 }
