@@ -68,6 +68,10 @@ pub type Node {
       or @term == old @term and (old @voted_for is none or @voted_for == old @voted_for)
   }
 
+  // No entry that a node has applied is ever replaced. `follow` checks this on every append.
+  claim @machine.position <= @log.size
+  claim every method { (old @log)[..old @machine.position].is_prefix_of(@log) }
+
 pub fn Node.new(id: NodeId, cluster_size: Size, take rng: random.Rng) -> Node {
   require id < cluster_size
 
@@ -260,6 +264,8 @@ fn held_by_majority(held: [Size]) -> Size {
 // Only the leader that took a command replies to it. If that leader is gone by then, the command
 // still runs, and its client has to retry to get the answer.
 fn Node.apply_up_to(edit self, position: Size, edit effects: List<Effect>) {
+  require position <= @log.size
+
   for at in @machine.position..position {
     entry = @log[at]
     applied = @machine.apply(entry.stamp, entry.command)

@@ -167,3 +167,65 @@ test "a restarted node rebuilds its list and its sessions from the log" {
   expect bench.nodes[2].machine.items == ["milk"]
   expect bench.nodes[2].machine.sessions == bench.nodes[0].machine.sessions
 }
+
+// This is figure 8 of the Raft paper. Node 2 could still be elected, and replace the entry.
+test "an entry from an earlier term isn't committed just because a majority has it" {
+  var bench = Bench.with_session()
+  bench.submit(0, add("milk"))
+  bench.elect(2, [1, 2])
+  bench.submit(2, add("eggs"))
+  bench.elect(0, [0, 1])
+  bench.elect(0, [0, 1])
+  expect bench.nodes[0].is_leader()
+  bench.deliver(Letter { from: 1, to: 0, message: Message { term: 3, body: :accepted(3) } })
+  expect bench.nodes[0].machine.position == 2
+}
+
+// Takes one step of a schedule that's far worse than any network's: any node may stand or crash at
+// any time, and any message may be lost, repeated or held back for many terms.
+fn Bench.misbehave(edit self, edit rng: random.Rng, step: Int) {
+  id = rng.below(@nodes.size)
+  match rng.below(100) {
+    0..=2 => @stand(id)
+    3 => @nodes[id].restart()
+    4..=15 => @submit(id, :open(1ms * step))  // The timeout makes each command different.
+    16..=39 => if @nodes[id].is_leader() { @tick(id, heartbeat_interval) }
+    else => if not @letters.is_empty() {
+      recent = if rng.chance(0.9) { min(@letters.size, 4) } else { @letters.size }
+      letter = @letters.remove(@letters.size - 1 - rng.below(recent))
+      if rng.chance(0.1) { @letters.push(letter) }
+      if rng.chance(0.8) { @deliver(letter) }
+    }
+  }
+}
+
+type BenchSize = Int where 2 <= it <= 5
+
+test "whatever the schedule, a term has one leader and all apply the same log" (
+  seed: Int,
+  size: BenchSize,
+) {
+  var bench = Bench(size), rng = random.new(seed)
+  var leaders = Map<Int, NodeId>(), committed = List<Entry>()
+  for step in 0..1500 {
+    bench.misbehave(edit rng, step)
+    for node in bench.nodes {
+      if node.is_leader() { expect leaders.get_or_insert(node.term, node.id) == node.id }
+      applied = node.log[..node.machine.position]
+      if applied.size > committed.size { committed.extend(applied[committed.size..]) }
+      expect applied == committed[..applied.size]
+    }
+  }
+
+  // Nothing that was committed is lost once the cluster recovers.
+  everyone = bench.nodes.map(node => node.id)
+  best = bench.nodes.max_by(node => (node.log_end().term, node.log.size))?.id else panic("no nodes")
+  term = bench.nodes.map(node => node.term).max() else panic("no nodes")
+  while bench.nodes[best].term <= term { bench.stand(best) }
+  bench.exchange(everyone)
+  for _ in 0..4 { bench.catch_up(best, everyone) }
+  for node in bench.nodes {
+    expect node.machine.position == bench.nodes[best].log.size
+    expect node.log[..committed.size] == committed
+  }
+}
