@@ -61,6 +61,7 @@ pub type Node {
   // position too.
   pub readonly machine: Machine = Machine(),
   until_election: Duration = 0s,
+  clock_correction: Duration = 0s,
 }
   // A node never goes back to an earlier term, or votes twice in one, even across a crash.
   claim every method {
@@ -93,8 +94,8 @@ pub fn Node.is_leader(self) -> Bool { @role is :leader(_) }
 // Lets some time pass. `clock` is this node's own wall clock, which is only used to stamp entries.
 pub fn Node.tick(edit self, elapsed: Duration, clock: Moment, edit effects: List<Effect>) {
   if @is_leader() {
-    // A new leader can't commit the entries that it inherited until one of its own follows them.
-    if @log_end().term != @term { @append(:tick, none, clock, edit effects) }
+    stamp = @stamp(clock)
+    if @needs_tick(stamp) { @append(:tick, none, stamp, edit effects) }
     @replicate(elapsed, edit effects)
   } else {
     @until_election -= elapsed
@@ -112,7 +113,10 @@ pub fn Node.submit(
   edit effects: List<Effect>,
 ) {
   match @role {
-    :leader(_) => @append(command, client, clock, edit effects)
+    :leader(_) => {
+      stamp = @stamp(clock)
+      @append(command, client, stamp, edit effects)
+    }
     :follower(some(leader)) => effects.push(:reply(client, :redirect(leader)))
     :follower(none) | :candidate(_) => {}  // The client will time out, and try another node.
   }
@@ -175,18 +179,35 @@ fn Node.count_vote(edit self, voter: NodeId, edit effects: List<Effect>) {
     voters.add(voter)
     if not is_majority(voters.size, @cluster_size) { return }
     @role = :leader(Map.of(@peers(), peer => (peer, Follower { assumed: @log.size })))
+    @clock_correction = 0s
     effects.push(:elected(@term))
   }
+}
+
+// A leader whose clock is behind the log carries on from the log's time. Otherwise, one timestamp
+// from far in the future would stop all expiry until the other clocks had caught up with it.
+fn Node.stamp(edit self, clock: Moment) -> Moment {
+  latest = @log.last()?.stamp else Moment.epoch()
+  @clock_correction = max(@clock_correction, latest - clock)
+  clock + @clock_correction
+}
+
+fn Node.needs_tick(self, stamp: Moment) -> Bool {
+  // A new leader can't commit the entries that it inherited until one of its own follows them.
+  if @log_end().term != @term { return true }
+
+  // A leader never expires a session by itself. It logs the time, and every replica then does.
+  @machine.position == @log.size and @machine.has_idle_session(stamp)
 }
 
 fn Node.append(
   edit self,
   take command: Command,
   client: ClientId?,
-  clock: Moment,
+  stamp: Moment,
   edit effects: List<Effect>,
 ) {
-  @log.push(Entry { term: @term, stamp: clock, command, client })
+  @log.push(Entry { term: @term, stamp, command, client })
   @commit_by_majority(edit effects)  // A leader with no followers is a majority by itself.
 }
 

@@ -4,7 +4,12 @@ import ./receipts { Receipt }
 data Letter { from: NodeId, to: NodeId, message: Message }
 
 // Some nodes, and the messages between them, which a test delivers by hand.
-type Bench { nodes: List<Node>, letters: List<Letter> = [], replies: List<Reply> = [] }
+type Bench {
+  nodes: List<Node>,
+  letters: List<Letter> = [],
+  replies: List<Reply> = [],
+  clock: Moment = Moment.epoch(),
+}
 
 fn Bench.new(size: Size) -> Bench {
   Bench { nodes: List.filled_by(size, id => Node(id, size, random.stream(1, id))) }
@@ -24,11 +29,13 @@ fn Bench.stand(edit self, id: NodeId) {
 }
 
 fn Bench.tick(edit self, id: NodeId, elapsed: Duration) {
-  @act(id, (edit node, edit effects) => node.tick(elapsed, Moment.epoch(), edit effects))
+  clock = @clock
+  @act(id, (edit node, edit effects) => node.tick(elapsed, clock, edit effects))
 }
 
 fn Bench.submit(edit self, id: NodeId, command: Command) {
-  @act(id, (edit node, edit effects) => node.submit(0, command, Moment.epoch(), edit effects))
+  clock = @clock
+  @act(id, (edit node, edit effects) => node.submit(0, command, clock, edit effects))
 }
 
 fn Bench.deliver(edit self, letter: Letter) {
@@ -166,6 +173,39 @@ test "a restarted node rebuilds its list and its sessions from the log" {
   bench.catch_up(0, [0, 1, 2])
   expect bench.nodes[2].machine.items == ["milk"]
   expect bench.nodes[2].machine.sessions == bench.nodes[0].machine.sessions
+}
+
+test "a leader logs one tick when a session is idle, and none before" {
+  var bench = Bench.with_session()
+  bench.clock += 9999ms
+  bench.catch_up(0, [0, 1, 2])
+  expect bench.nodes.all(node => node.log.size == 2 and node.machine.sessions.has(2))
+  bench.clock += 1ms
+  bench.catch_up(0, [0, 1, 2])
+  expect bench.nodes.all(node => node.log.size == 3 and node.machine.sessions.is_empty())
+}
+
+test "a leader that's cut off expires nothing, whatever its clock says" {
+  var bench = Bench.with_session()
+  bench.clock += 1h
+  bench.catch_up(0, [0])
+  expect bench.nodes[0].log.size == 3 and bench.nodes[0].machine.sessions.has(2)
+}
+
+test "sessions still expire on time after a leader whose clock was years ahead" {
+  var bench = Bench.with_session()
+  bench.clock += 100_000h
+  bench.submit(0, :open(10s))
+  bench.catch_up(0, [0, 1, 2])
+  bench.clock = Moment.epoch()
+  bench.elect(1, [0, 1, 2])
+  bench.catch_up(1, [0, 1, 2])
+  bench.clock += 9999ms
+  bench.catch_up(1, [0, 1, 2])
+  expect bench.nodes.all(node => node.machine.sessions.keys() == [3])
+  bench.clock += 1ms
+  bench.catch_up(1, [0, 1, 2])
+  expect bench.nodes.all(node => node.machine.sessions.is_empty())
 }
 
 // This is figure 8 of the Raft paper. Node 2 could still be elected, and replace the entry.
