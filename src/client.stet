@@ -1,0 +1,146 @@
+// A client keeps several requests in flight, and retries each one until it has a verdict.
+import ./edits { Edit }
+import ./machine { Command, RequestId, SessionId, Verdict }
+import ./node { NodeId, Reply }
+import ./receipts { Receipt }
+
+const retry_interval = 300ms
+
+pub type Window = Int where it >= 1
+
+pub type Effect = send(NodeId, Command) | received(RequestId, Verdict)
+
+type Link =
+  | closed
+  | opening(Attempt)
+  | open
+  | ending  // The session has expired, but some of its requests still have no verdict.
+
+// The latest try at a command.
+data Attempt { node: NodeId, until_retry: Duration = retry_interval }
+
+data Pending { change: Edit, attempt: Attempt }
+
+pub type Client {
+  cluster_size: Size,
+  window: Window,
+  session_timeout: Duration,
+  target: NodeId = 0,  // The node that it takes for the leader.
+  link: Link = :closed,
+  session: SessionId = 0,  // The latest one.
+  unsent: Deque<Edit> = Deque(),
+  pending: Map<Int, Pending> = Map(),
+  last_number: Int = 0,  // Numbers carry on across sessions, so each names one edit.
+  owes_receipt: Bool = false,
+}
+
+pub fn Client.new(cluster_size: Size, window: Window, session_timeout: Duration) -> Client {
+  require cluster_size > 0
+
+  Client { cluster_size, window, session_timeout }
+}
+
+pub fn Client.enqueue(edit self, take change: Edit) { @unsent.push_back(change) }
+
+// How many of its edits have no verdict yet.
+pub fn Client.unfinished(self) -> Int { @unsent.size + @pending.size }
+
+pub fn Client.is_idle(self) -> Bool { @unfinished() == 0 and not @owes_receipt }
+
+// Lets some time pass, and sends whatever is due.
+pub fn Client.tick(edit self, elapsed: Duration, edit effects: List<Effect>) {
+  @retry(elapsed, edit effects)
+
+  // A request is never moved to a new session, where it would look new.
+  if @link is :ending and @pending.is_empty() { @link = :closed }
+  if @link is :closed and not @unsent.is_empty() {
+    @link = :opening(Attempt { node: @target })
+    effects.push(:send(@target, :open(@session_timeout)))
+  }
+
+  while @link is :open and @pending.size < @window {
+    change = @unsent.pop_front() else break
+    @last_number += 1
+    @pending[@last_number] = Pending { change, attempt: Attempt { node: @target } }
+    @send_request(@last_number, edit effects)
+  }
+
+  // This is sent only once. If it's lost, the next request or the session's expiry frees the
+  // replies.
+  if @owes_receipt and @link is :open and @pending.is_empty() {
+    effects.push(:send(@target, :report(@session, @receipt())))
+  }
+
+  if @pending.is_empty() { @owes_receipt = false }
+}
+
+pub fn Client.receive(edit self, from: NodeId, reply: Reply, edit effects: List<Effect>) {
+  match reply {
+    :redirect(leader) => {
+      @target = leader
+      if edit @link is :opening(attempt) { attempt.hurry_if_sent_to(from) }
+      for _, edit request in @pending { request.attempt.hurry_if_sent_to(from) }
+    }
+    // A repeated open makes a spare session, which is never used, and expires.
+    :done(:opened(session)) => if @link is :opening(_) and session > @session {
+      @session = session
+      @link = :open
+    }
+    :done(:decided(id, verdict)) => if id.session == @session and @pending.has(id.number) {
+      @pending.swap_remove(id.number)
+      @owes_receipt = true
+      if verdict is :refused(:expired) { @link = :ending }
+      effects.push(:received(id, verdict))
+    }
+    :done(:ticked | :reported) => {}
+  }
+}
+
+fn Client.retry(edit self, elapsed: Duration, edit effects: List<Effect>) {
+  if edit @link is :opening(attempt) {
+    if attempt.renew_if_due(elapsed, edit @target, @cluster_size) {
+      effects.push(:send(@target, :open(@session_timeout)))
+    }
+  }
+
+  var due = List<Int>()
+  for number, edit request in @pending {
+    if request.attempt.renew_if_due(elapsed, edit @target, @cluster_size) { due.push(number) }
+  }
+
+  for number in due.sorted() { @send_request(number, edit effects) }
+}
+
+fn Client.send_request(self, number: Int, edit effects: List<Effect>) {
+  request = @pending[number]
+  id = RequestId { session: @session, number }
+  effects.push(:send(request.attempt.node, :request(id, request.change, @receipt())))
+}
+
+fn Client.receipt(self) -> Receipt {
+  // It never reports a request that it's still waiting for, or one that it has yet to send.
+  claim every number: Int {
+    result.covers(number) == (number <= @last_number and not @pending.has(number))
+  }
+
+  Receipt { through: @last_number, missing: Set.of(@pending.keys()) }
+}
+
+// Returns true if it's time for another try. If the target was the one that didn't answer, the
+// client moves on to the next node.
+fn Attempt.renew_if_due(
+  edit self,
+  elapsed: Duration,
+  edit target: NodeId,
+  cluster_size: Size,
+) -> Bool {
+  @until_retry -= elapsed
+  if @until_retry > 0s { return false }
+  if target == @node { target = (target + 1) % cluster_size }
+  self = Attempt { node: target }
+  true
+}
+
+fn Attempt.hurry_if_sent_to(edit self, node: NodeId) {
+  if @node == node { @until_retry = 0s }
+}

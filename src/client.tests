@@ -1,0 +1,75 @@
+fn Client.after(edit self, elapsed: Duration) -> List<Effect> {
+  var effects = List<Effect>()
+  @tick(elapsed, edit effects)
+  effects
+}
+
+fn Client.hear(edit self, reply: Reply, from: NodeId = 0) -> List<Effect> {
+  var effects = List<Effect>()
+  @receive(from, reply, edit effects)
+  effects
+}
+
+fn decided(number: Int, verdict: Verdict = :executed(:added(0))) -> Reply {
+  :done(:decided(RequestId { session: 5, number }, verdict))
+}
+
+fn request(to: NodeId, number: Int, through: Int, missing: [Int], session: Int = 5) -> Effect {
+  receipt = Receipt { through, missing: Set.of(missing) }
+  :send(to, :request(RequestId { session, number }, :remove(Size(number)), receipt))
+}
+
+// A client with a window of two, which has sent the first two of its three edits in session 5.
+fn busy_client() -> Client {
+  var client = Client(3, 2, 10s)
+  for number in 1..=3 { client.enqueue(:remove(number)) }
+  expect client.after(1ms) == [:send(0, :open(10s))]
+  _ = client.hear(:done(:opened(5)))
+  expect client.after(1ms) == [request(0, 1, 1, [1]), request(0, 2, 2, [1, 2])]
+  client
+}
+
+test "a reply makes room for the next request, which reports it" {
+  var client = busy_client()
+  expect client.after(1ms).is_empty()
+  expect client.hear(decided(2)).size == 1
+  expect client.hear(decided(2)).is_empty()
+  expect client.after(1ms) == [request(0, 3, 3, [1, 3])]
+}
+
+test "requests that time out go to the next node, under the same numbers" {
+  var client = busy_client()
+  expect client.after(299ms).is_empty()
+  expect client.after(1ms) == [request(1, 1, 2, [1, 2]), request(1, 2, 2, [1, 2])]
+}
+
+test "a redirect is followed at once, and its copies are ignored" {
+  var client = busy_client()
+  _ = client.hear(:redirect(2))
+  expect client.after(1ms) == [request(2, 1, 2, [1, 2]), request(2, 2, 2, [1, 2])]
+  _ = client.hear(:redirect(2))
+  expect client.after(1ms).is_empty()
+}
+
+test "the last replies are reported on their own, once" {
+  var client = busy_client()
+  for number in 1..=3 {
+    _ = client.after(1ms)
+    _ = client.hear(decided(number))
+  }
+
+  expect client.after(1ms) == [:send(0, :report(5, Receipt { through: 3 }))]
+  expect client.is_idle() and client.after(1h).is_empty()
+}
+
+test "after an expiry, only the edits that were never sent move to a new session" {
+  var client = busy_client()
+  _ = client.hear(decided(1, :refused(:expired)))
+  expect client.after(300ms) == [request(1, 2, 2, [2])]
+  _ = client.hear(decided(2, :refused(:expired)))
+  expect client.after(1ms) == [:send(1, :open(10s))]
+  _ = client.hear(:done(:opened(5)))  // A late copy.
+  expect client.after(1ms).is_empty()
+  _ = client.hear(:done(:opened(9)))
+  expect client.after(1ms) == [request(1, 3, 3, [3], session: 9)]
+}
