@@ -23,7 +23,11 @@ pub type Refusal =
 pub type Outcome = ticked | opened(SessionId) | decided(RequestId, Verdict) | reported
 
 // What one entry did. Sessions expire first, and then the entry's command runs.
-pub data Applied { expired: List<SessionId>, outcome: Outcome }
+pub data Applied {
+  expired: List<SessionId>,
+  freed: List<RequestId> = [],  // The saved replies that the command's receipt let go.
+  outcome: Outcome,
+}
 
 pub data Session {
   timeout: Duration,
@@ -118,6 +122,7 @@ pub fn Machine.apply(edit self, stamp: Moment, command: Command) -> Applied {
   @position += 1
   @time = max(@time, stamp)
   expired = expire(edit @sessions, @time)
+  var freed = List<RequestId>()
   outcome: Outcome = match command {
     :tick => :ticked
     :open(timeout) => {
@@ -127,7 +132,7 @@ pub fn Machine.apply(edit self, stamp: Moment, command: Command) -> Applied {
     :request(id, change, receipt) => {
       var verdict: Verdict = :refused(:expired)
       if edit @sessions.get(id.session) is some(session) {
-        session.hear(receipt, @time)
+        freed = session.hear(id.session, receipt, @time)
         verdict = session.decide(id.number, change, edit @items)
       }
 
@@ -137,12 +142,12 @@ pub fn Machine.apply(edit self, stamp: Moment, command: Command) -> Applied {
       :decided(id, verdict)
     }
     :report(id, receipt) => {
-      if edit @sessions.get(id) is some(session) { session.hear(receipt, @time) }
+      if edit @sessions.get(id) is some(session) { freed = session.hear(id, receipt, @time) }
       :reported
     }
   }
 
-  Applied { expired, outcome }
+  Applied { expired, freed, outcome }
 }
 
 // The receipt in this command, if the command comes from that session.
@@ -167,12 +172,14 @@ fn expire(edit sessions: Map<SessionId, Session>, now: Moment) -> List<SessionId
 
 fn Session.is_idle(self, now: Moment) -> Bool { now - @last_heard >= @timeout }
 
-// Frees the replies that the client has. The receipt stays in their place, because a copy of one of
-// those requests may still be on its way, and must not look new.
-fn Session.hear(edit self, receipt: Receipt, now: Moment) {
+// Frees the replies that the client has, and says which. The receipt stays in their place, because
+// a copy of one of those requests may still be on its way, and must not look new.
+fn Session.hear(edit self, id: SessionId, receipt: Receipt, now: Moment) -> List<RequestId> {
   @last_heard = now
   @received.merge(receipt)
+  freed = @replies.keys().filter(number => receipt.covers(number))
   @replies.retain((number, _) => not receipt.covers(number))
+  freed.sorted().map(number => RequestId { session: id, number })
 }
 
 fn Session.decide(edit self, number: Int, change: Edit, edit items: List<Text>) -> Verdict {

@@ -45,7 +45,8 @@ test "each session has its own request numbers" {
 test "a receipt frees just the replies that it covers, and a late copy is then refused" {
   var machine = with_one_session()
   for number in 1..=3 { _ = machine.verdict(request(1, number, :append("milk"))) }
-  expect machine.apply(at(0s), :report(1, receipt_for([1, 3]))).outcome == :reported
+  applied = machine.apply(at(0s), :report(1, receipt_for([1, 3])))
+  expect applied.outcome == :reported and applied.freed.map(id => id.number) == [1, 3]
   expect machine.sessions[1].replies.keys() == [2]
   expect machine.verdict(request(1, 3, :append("milk"))) == :refused(:already_received)
   expect machine.verdict(request(1, 2, :append("milk"))) == :replayed(:added(1))
