@@ -1,0 +1,193 @@
+// Runs nodes and clients on the simulated network, a millisecond at a time. The same setup and the
+// same steps always give the same run.
+import random
+import ./client { Client, Window }
+import ./edits { Edit }
+import ./machine { Applied, Command, RequestId, Verdict }
+import ./network { Fault, Network, Packet }
+import ./node { ClientId, Entry, Message, Node, NodeId, Reply }
+
+const time_step = 1ms
+
+// How long a healthy cluster may go without progress before it's called stuck.
+const patience = 60s
+
+pub type NodeCount = Size where it >= 1
+
+pub data Setup {
+  nodes: NodeCount = 3,
+  clients: Size,
+  window: Window = 4,
+  session_timeout: Duration = 2s,
+  seed: Int = 1,
+}
+
+pub type Step =
+  | enqueue(ClientId, Edit)
+  | wait(Duration)
+  | elect(NodeId)  // The node stands for election at once, if it's running. It may not win.
+  | crash(NodeId)
+  | restart(NodeId)
+  | shift_clock(NodeId, Duration)
+  | fault(Fault)
+  | heal
+  | settle  // Ends all faults, restarts what's down, and waits until all work is done everywhere.
+
+pub type Event =
+  | step(Step)
+  | elected(NodeId, Int)
+  | applied(NodeId, Size, Entry, Applied)
+  | sent(ClientId, NodeId, Command)
+  | received(ClientId, RequestId, Verdict)
+
+pub data Stuck { at: Duration }
+
+type Payload = peer(Message) | command(Command) | reply(Reply)
+
+pub type Cluster {
+  pub readonly now: Duration = 0s,
+  pub readonly nodes: List<Node>,
+  clients: List<Client>,
+  network: Network<Payload>,
+  down: Set<NodeId> = Set(),
+  clock_errors: List<Duration>,
+  events: List<Event> = [],
+}
+
+pub fn Cluster.new(setup: Setup) -> Cluster {
+  Cluster {
+    nodes: List.filled_by(setup.nodes, id => Node(id, setup.nodes, random.stream(setup.seed, id))),
+    clients: List.filled(setup.clients, Client(setup.nodes, setup.window, setup.session_timeout)),
+    network: Network(random.new(setup.seed)),
+    clock_errors: List.filled(setup.nodes, 0s),
+  }
+}
+
+// The running leader with the latest term. An earlier one may not know yet that it was replaced.
+pub fn Cluster.leader(self) -> NodeId? {
+  leaders = @nodes.filter_map(node => {
+    if node.is_leader() and not @down.has(node.id) { (node.term, node.id) } else { none }
+  })
+
+  (_, id) = try leaders.max()
+  id
+}
+
+// Takes one step, and passes all that happens to `observe`, with its time.
+pub fn Cluster.play<E>(edit self, step: Step, observe: fn(Duration, Event) fails E) {
+  observe(@now, :step(step))
+  match step {
+    :enqueue(id, change) => @clients[id].enqueue(change)
+    :wait(duration) => {
+      end = @now + duration
+      while @now < end { @advance(observe) }
+    }
+    :elect(id) => @run_node(id, (edit node, edit effects) => node.stand_for_election(edit effects))
+    :crash(id) => @down.add(id)
+    :restart(id) => @restart(id)
+    :shift_clock(id, shift) => @clock_errors[id] += shift
+    :fault(fault) => @network.inject(fault)
+    :heal => @network.heal()
+    :settle => @settle(observe)
+  }
+
+  @flush(observe)
+}
+
+fn Cluster.restart(edit self, id: NodeId) {
+  @down.swap_remove(id)
+  @nodes[id].restart()
+}
+
+fn Cluster.settle<E>(edit self, observe: fn(Duration, Event) fails E) {
+  @network.heal()
+  @network.inject(:loss(0))
+  @network.inject(:repeat(0))
+  for id in @down.keys() { @restart(id) }
+
+  var unfinished = @unfinished(), deadline = max(@now, @network.clients_drained_at) + patience
+  while not @is_settled() {
+    if @now >= deadline { fail Stuck { at: @now } }
+    @advance(observe)
+    if @unfinished() < unfinished {
+      unfinished = @unfinished()
+      deadline = max(deadline, @now + patience)
+    }
+  }
+}
+
+fn Cluster.unfinished(self) -> Int { @clients.sum(client => client.unfinished()) }
+
+fn Cluster.is_settled(self) -> Bool {
+  if @now < @network.clients_drained_at or not @clients.all(client => client.is_idle()) {
+    return false
+  }
+
+  leader = @nodes[@leader() else return false]
+  leader.log.last()?.term == leader.term
+    and @nodes.all(node => node.term == leader.term and node.machine.position == leader.log.size)
+}
+
+fn Cluster.advance<E>(edit self, observe: fn(Duration, Event) fails E) {
+  @now += time_step
+  while @network.receive(@now) is some(packet) { @deliver(packet) }
+  for id in 0..@nodes.size {
+    clock = @clock(id)
+    @run_node(id, (edit node, edit effects) => node.tick(time_step, clock, edit effects))
+  }
+
+  for id in 0..@clients.size {
+    @run_client(id, (edit client, edit effects) => client.tick(time_step, edit effects))
+  }
+
+  @flush(observe)
+}
+
+fn Cluster.flush<E>(edit self, observe: fn(Duration, Event) fails E) {
+  for event in replace(edit @events, []) { observe(@now, event) }
+}
+
+fn Cluster.clock(self, id: NodeId) -> Moment { Moment.epoch() + @now + @clock_errors[id] }
+
+fn Cluster.deliver(edit self, packet: Packet<Payload>) {
+  match (packet.from, packet.to, packet.payload) {
+    (:node(from), :node(to), :peer(message)) =>
+      @run_node(to, (edit node, edit effects) => node.receive(from, message, edit effects))
+    (:client(from), :node(to), :command(command)) => {
+      clock = @clock(to)
+      @run_node(to, (edit node, edit effects) => node.submit(from, command, clock, edit effects))
+    }
+    (:node(from), :client(to), :reply(reply)) =>
+      @run_client(to, (edit client, edit effects) => client.receive(from, reply, edit effects))
+    else => panic("a message went to the wrong kind of party")
+  }
+}
+
+// Has a node act, unless it's down, and carries out the effects.
+fn Cluster.run_node(edit self, id: NodeId, act: fn(edit Node, edit List<node.Effect>)) {
+  if @down.has(id) { return }
+  var effects = List<node.Effect>()
+  act(edit @nodes[id], edit effects)
+  for effect in take effects {
+    match take effect {
+      :send(to, message) => @network.send(@now, :node(id), :node(to), :peer(message))
+      :reply(to, reply) => @network.send(@now, :node(id), :client(to), :reply(reply))
+      :elected(term) => @events.push(:elected(id, term))
+      :applied(position, entry, applied) => @events.push(:applied(id, position, entry, applied))
+    }
+  }
+}
+
+fn Cluster.run_client(edit self, id: ClientId, act: fn(edit Client, edit List<client.Effect>)) {
+  var effects = List<client.Effect>()
+  act(edit @clients[id], edit effects)
+  for effect in take effects {
+    match take effect {
+      :send(to, command) => {
+        @events.push(:sent(id, to, command))
+        @network.send(@now, :client(id), :node(to), :command(command))
+      }
+      :received(request, verdict) => @events.push(:received(id, request, verdict))
+    }
+  }
+}

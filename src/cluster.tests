@@ -1,0 +1,59 @@
+const ann: network.Party = :client(0)
+
+// Runs the steps on a cluster that node 0 leads, where the one client has already added "milk".
+// Returns the later verdicts that the client received, and the list that every replica ends with.
+fn run(steps: [Step]) -> (List<Verdict>, List<Text>) {
+  var cluster = Cluster(Setup { clients: 1, seed: each(1..=5) }), verdicts = List<Verdict>()
+  start: List<Step> = [:elect(0), :enqueue(0, :append("milk")), :settle]
+  for step in start {
+    cluster.play(step, (_, _) => {})
+  }
+
+  for step in steps + [:settle] {
+    cluster.play(step, (_, event) => {
+      if event is :received(_, _, verdict) { verdicts.push(verdict) }
+    })
+  }
+
+  items = cluster.nodes[0].machine.items
+  expect cluster.nodes.all(node => node.machine.items == items)
+  (verdicts, items)
+}
+
+test "a request runs on a healthy cluster" {
+  expect run([:enqueue(0, :remove(0))]) == ([:executed(:removed("milk"))], [])
+}
+
+test "a reply that's lost with its leader is replayed by the next one" {
+  expect run([:fault(:deafen(ann)), :enqueue(0, :append("tea")), :wait(100ms), :crash(0)])
+    == ([:replayed(:added(1))], ["milk", "tea"])
+}
+
+test "a request that only a deposed leader had runs under the next one" {
+  expect run([:fault(:partition([0])), :enqueue(0, :append("tea")), :wait(1500ms)])
+    == ([:executed(:added(1))], ["milk", "tea"])
+}
+
+test "a client that was away for too long is refused, and its edit isn't made again" {
+  steps: List<Step> = [
+    :fault(:deafen(ann)),
+    :enqueue(0, :append("tea")),
+    :wait(100ms),
+    :fault(:isolate(ann)),
+    :wait(3s),
+  ]
+  expect run(steps) == ([:refused(:expired)], ["milk", "tea"])
+}
+
+test "the list and the sessions survive a crash of every node" {
+  steps: List<Step> = [
+    :fault(:deafen(ann)),
+    :enqueue(0, :remove(0)),
+    :wait(100ms),
+    :crash(0),
+    :crash(1),
+    :crash(2),
+    :wait(100ms),
+  ]
+  expect run(steps) == ([:replayed(:removed("milk"))], [])
+}
