@@ -1,0 +1,92 @@
+// Watches a whole run from outside, and fails as soon as one of the rules is broken. It sees what
+// no node can, such as which replies really reached their clients. It shares no logic with the code
+// that it checks, and should stay that way.
+import ./cluster { Event }
+import ./edits { Answer, Edit }
+import ./machine { Applied, RequestId, SessionId, Verdict }
+import ./node { ClientId, Entry, NodeId }
+
+pub table Rule    | text: Str {
+  one_leader      | "a term had two leaders"
+  same_log        | "two replicas differ at one log position"
+  at_most_once    | "a request ran twice"
+  same_answer     | "a replayed answer wasn't the original"
+  stays_expired   | "an expired session's request wasn't refused"
+  fair_refusal    | "a request was refused for no good reason"
+  safe_freeing    | "a reply was freed before its client had it"
+  committed_reply | "a client was told something that isn't in the log"
+}
+
+// All that has happened to one request.
+pub data Record {
+  client: ClientId,
+  change: Edit,
+  verdicts: List<(Size, Verdict)> = [],  // One for each copy in the log, with its position.
+  received: Verdict? = none,
+}
+
+// Which replicas have expired a session. One that did so anywhere but at `position` breaks a rule.
+pub data Expiry { position: Size, replicas: Set<NodeId> = Set() }
+
+pub type Audit {
+  pub readonly requests: Map<RequestId, Record> = Map(),
+  pub readonly expiries: Map<SessionId, Expiry> = Map(),
+  // Each position as it was first applied, by any replica.
+  pub readonly log: List<(Entry, Applied)> = [],
+  leaders: Map<Int, NodeId> = Map(),
+}
+
+pub fn Audit.new() -> Audit { Audit {} }
+
+pub fn Audit.observe(edit self, event: Event) {
+  match event {
+    :step(_) => {}
+    :elected(node, term) => check(@leaders.get_or_insert(term, node) == node, :one_leader)
+    :sent(client, _, command) => if command is :request(id, change, _) {
+      _ = @requests.get_or_insert_by(id, () => Record { client, change })
+    }
+    :applied(node, position, entry, applied) => {
+      if position > @log.size { @add_to_log(entry, applied) }
+      (first_entry, first_applied) = @log.get(position - 1) else fail Rule.same_log
+      check(entry == first_entry and applied == first_applied, :same_log)
+      for session in applied.expired { @expiries[session].replicas.add(node) }
+    }
+    :received(_, id, verdict) => {
+      edit record = @requests[id]
+      check(record.verdicts.any(((_, logged)) => logged == verdict), :committed_reply)
+      record.received = verdict
+    }
+  }
+}
+
+// The answer that the request got when it ran, if it did.
+pub fn Record.answer(self) -> Answer? {
+  for (_, verdict) in @verdicts {
+    if verdict is :executed(answer) { return answer }
+  }
+
+  none
+}
+
+fn Audit.add_to_log(edit self, entry: Entry, applied: Applied) {
+  @log.push((entry, applied))
+  for session in applied.expired { @expiries[session] = Expiry { position: @log.size } }
+  for id in applied.freed { check(@requests[id].received is not none, :safe_freeing) }
+
+  :decided(id, verdict) = applied.outcome else return
+  edit record = @requests[id]
+  has_expired = @expiries.has(id.session)
+  if has_expired { check(verdict == :refused(:expired), :stays_expired) }
+  match verdict {
+    :executed(_) => check(record.answer() is none, :at_most_once)
+    :replayed(answer) => check(record.answer() == answer, :same_answer)
+    :refused(:expired) => check(has_expired, :fair_refusal)
+    :refused(:already_received) => check(record.received is not none, :fair_refusal)
+  }
+
+  record.verdicts.push((@log.size, verdict))
+}
+
+fn check(holds: Bool, rule: Rule) {
+  if not holds { fail rule }
+}
