@@ -4,7 +4,7 @@
 import ./cluster { Event }
 import ./edits { Answer, Edit }
 import ./machine { Applied, RequestId, SessionId, Verdict }
-import ./node { ClientId, Entry, NodeId }
+import ./node { ClientId, Entry, Node, NodeId }
 
 pub table Rule    | text: Str {
   one_leader      | "a term had two leaders"
@@ -56,6 +56,17 @@ pub fn Audit.observe(edit self, event: Event) {
       check(record.verdicts.any(((_, logged)) => logged == verdict), :committed_reply)
       record.received = verdict
     }
+  }
+}
+
+// Once a cluster has settled, every replica has all that any replica ever applied, and the same
+// state.
+pub fn Audit.check_settled(self, nodes: [Node]) {
+  entries = @log.map(((entry, _)) => entry)
+  for node in nodes {
+    check(node.log == entries and node.machine.position == entries.size, :same_log)
+    check(node.machine.items == nodes[0].machine.items, :same_log)
+    check(node.machine.sessions == nodes[0].machine.sessions, :same_log)
   }
 }
 

@@ -1,4 +1,5 @@
 // Real nodes never break a rule, so these tests forge the events of ones that do.
+import random
 import ./receipts { Receipt }
 
 const id = RequestId { session: 1, number: 1 }
@@ -51,4 +52,10 @@ test "each broken rule is caught" {
   expect broken_by([decided(2, :refused(each(:expired, :already_received)))]) == :fair_refusal
   expect broken_by([ticked(2, freed: [id])]) == :safe_freeing
   expect broken_by([:received(0, id, :executed(:added(1)))]) == :committed_reply
+}
+
+test "a replica that ends without an applied entry is caught" {
+  var audit = Audit()
+  audit.observe(ticked(1))
+  expect audit.check_settled([Node(0, 1, random.new(1))]) fails :same_log
 }

@@ -34,10 +34,11 @@ table Keyword | usage: Str {
   settle      | "settle"
 }
 
-pub fn parse(text: Str) -> Script {
+pub fn parse(source: [u8]) -> Script {
   var script = Script { setup: Setup { clients: 0 }, client_names: [], steps: [] }
-  for index, line in text.lines() {
-    words = line.words().list()
+  for index, line in source.split('\n').list() {
+    text = line.utf8() else fail Invalid { line: index + 1, message: "expected UTF-8" }
+    words = text.words().list()
     comment = words.find_where(word => word.starts_with("#")) else words.size
     script.add_line(words[..comment]) catch mistake {
       fail Invalid { line: index + 1, message: mistake.message }

@@ -1,0 +1,36 @@
+// These tests run the real main on a simulated machine.
+import server/scenarios { CommandResult, run_command, write_file }
+
+const examples = embed "../examples/"
+const expected = embed "../test/expected/"
+
+fn with_tool(scene: fn()) { scenarios.run(main, autostart: false, scene) }
+
+test "each example prints its story" with scenarios {
+  (name, source) = examples[each(0..examples.size)]
+  (_, output) = expected.first_where(((each_name, _)) => each_name == name.replace(".txt", ".out"))
+    else panic("every example has its output in test/expected")
+  with_tool(() => {
+    write_file("script", source)
+    expect run_command("play script") == CommandResult { stdout: output.utf8_lossy() }
+  })
+}
+
+test "a script that can't be read or understood exits with 2" with scenarios {
+  with_tool(() => {
+    expect run_command("play x")
+      == CommandResult { exit_code: 2, stderr: "retries: \"x\": no such file or folder\n" }
+    expect run_command("play -", input: "wait 1s\ncrash\n")
+      == CommandResult { exit_code: 2, stderr: "retries: line 2: expected `crash NODE`\n" }
+    write_file("binary", [0xff])
+    expect run_command("play binary")
+      == CommandResult { exit_code: 2, stderr: "retries: line 1: expected UTF-8\n" }
+  })
+}
+
+test "an item can't send escapes to the terminal" with scenarios {
+  with_tool(() => {
+    output = run_command("play -", input: "clients ann\r\nann append \u{1b}[2J\r\n").stdout
+    expect output.contains("ann#1 append \u{fffd}[2J: EXECUTED") and not output.contains("\u{1b}")
+  })
+}
