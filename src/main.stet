@@ -6,16 +6,20 @@ import ./audit { Rule }
 import ./cluster { Stuck }
 import ./script { Script }
 import ./simulation
+import ./summary
 import ./trace
 import ./words
 
 // Simulates clients that retry list edits on a replicated log, while its leaders change.
-data Options { command: Command }
+data Options {
+  quiet: Bool,  // print only the summary
+  command: Command,
+}
 
 type Command =
   | play(script: cli.FileOrDash)  // play a script of requests and faults, or - for standard input
 
-Options is cli.Cli { command as "COMMAND" }
+Options is cli.Cli { quiet as "-q --quiet", command as "COMMAND" }
 
 fn main() -> u8 {
   options = cli.read<Options>("retries") catch e { return cli.report(e) }
@@ -27,7 +31,7 @@ fn main() -> u8 {
     }
   }
 
-  io.with_stdout(add => simulate_and_print(plan, add)) catch e {
+  io.with_stdout(add => simulate_and_print(plan, options.quiet, add)) catch e {
     return match e {
       Rule(rule) => io.report(1, "retries: a rule was broken: {system.unquoted_line(rule.text)}")
       Stuck(_) => io.report(1, "retries: the cluster didn't settle once its faults had ended")
@@ -44,10 +48,14 @@ fn load(command: Command) -> Script {
   }
 }
 
-fn simulate_and_print(plan: Script, add: fn([u8]) fails io.Error) {
-  _ = simulation.run(plan, (now, event, audit) => {
+fn simulate_and_print(plan: Script, is_quiet: Bool, add: fn([u8]) fails io.Error) {
+  finished = simulation.run(plan, (now, event, audit) => {
+    if is_quiet { return }
     for line in trace.lines(event, audit, plan.client_names) {
       add("{words.seconds(now).pad_start(7)}  {printf.replace_control_chars(line)}\n")
     }
   })
+
+  if not is_quiet { add("\n") }
+  add(summary.text(finished.audit, finished.cluster.nodes[0].machine, plan.client_names))
 }

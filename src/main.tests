@@ -34,3 +34,22 @@ test "an item can't send escapes to the terminal" with scenarios {
     expect output.contains("ann#1 append \u{fffd}[2J: EXECUTED") and not output.contains("\u{1b}")
   })
 }
+
+test "--quiet prints only the summary" with scenarios {
+  summary = """
+    request  edit      in the log     client heard
+    ann#1    remove 0  executed at 3  out of range for 0 items
+
+    session  client  state
+    2        ann     live, with 0 saved replies
+
+    The list on every replica: []
+    1 request, 1 copy in the log: 1 executed, 0 replayed, 0 refused.
+    Every rule held.
+
+    """
+  with_tool(() => {
+    expect run_command("play --quiet -", input: "nodes 1\nclients ann\nann remove 0")
+      == CommandResult { stdout: summary }
+  })
+}

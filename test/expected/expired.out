@@ -41,3 +41,16 @@
   1.182  ann hears #3: added at 2
   1.182  ann sends a receipt to n1
   1.190  log 10 [1.183] receipt from ann; frees #3
+
+request  edit         in the log                   client heard
+ann#1    append milk  executed at 3                added at 0
+ann#2    append eggs  executed at 5, refused at 7  session expired
+ann#3    append tea   executed at 9                added at 2
+
+session  client  state
+2        ann     expired at 6 on n1 n2 n3
+8        ann     live, with 0 saved replies
+
+The list on every replica: [milk, eggs, tea]
+3 requests, 4 copies in the log: 3 executed, 0 replayed, 1 refused.
+Every rule held.

@@ -24,3 +24,14 @@
   0.500  ann sends a receipt to n1
   0.515  log 6 [0.504] receipt from ann; frees #2
   1.187  log 7 [1.177] ann#2 append eggs: REFUSED, reply already received
+
+request  edit         in the log                   client heard
+ann#1    append milk  executed at 3                added at 0
+ann#2    append eggs  executed at 5, refused at 7  added at 1
+
+session  client  state
+2        ann     live, with 0 saved replies
+
+The list on every replica: [milk, eggs]
+2 requests, 3 copies in the log: 2 executed, 0 replayed, 1 refused.
+Every rule held.

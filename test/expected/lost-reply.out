@@ -34,3 +34,15 @@
   0.497  ann sends a receipt to n2
   0.517  log 10 [0.505] receipt from ann; frees #2 #3
   0.773  > settle
+
+request  edit         in the log                    client heard
+ann#1    append milk  executed at 3                 added at 0
+ann#2    append eggs  executed at 6, replayed at 9  added at 0
+ann#3    remove 0     executed at 5, replayed at 8  removed milk
+
+session  client  state
+2        ann     live, with 0 saved replies
+
+The list on every replica: [eggs]
+3 requests, 5 copies in the log: 3 executed, 2 replayed, 0 refused.
+Every rule held.
