@@ -12,10 +12,10 @@ const time_step = 1ms
 // How long a healthy cluster may go without progress before it's called stuck.
 const patience = 60s
 
-pub type NodeCount = Size where it >= 1
+pub type Count = Int where it >= 1, Size.of(it) is not none, "is too large"
 
 pub data Setup {
-  nodes: NodeCount = 3,
+  nodes: Count = 3,
   clients: Size,
   window: Window = 4,
   session_timeout: Duration = 2s,

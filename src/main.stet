@@ -3,6 +3,7 @@ import io
 import printf
 import system
 import ./audit { Rule }
+import ./chaos { Chaos }
 import ./cluster { Stuck }
 import ./script { Script }
 import ./simulation
@@ -18,6 +19,7 @@ data Options {
 
 type Command =
   | play(script: cli.FileOrDash)  // play a script of requests and faults, or - for standard input
+  | random(Chaos)                 // play a script that is made up from a seed
 
 Options is cli.Cli { quiet as "-q --quiet", command as "COMMAND" }
 
@@ -45,6 +47,7 @@ fn main() -> u8 {
 fn load(command: Command) -> Script {
   match command {
     :play(file) => script.parse(io.reader_or_stdin(file.path()).read_all())
+    :random(chaos) => chaos.script()
   }
 }
 

@@ -53,3 +53,22 @@ test "--quiet prints only the summary" with scenarios {
       == CommandResult { stdout: summary }
   })
 }
+
+test "a seed gives the same run each time, and another seed doesn't" with scenarios {
+  with_tool(() => {
+    first = run_command("random --seed 7")
+    expect first.exit_code == 0 and first.stdout.ends_with("Every rule held.\n")
+    expect run_command("random --seed 7") == first
+    expect run_command("random --seed 8") != first
+  })
+}
+
+test "an option that's out of range exits with 2" with scenarios {
+  option =
+    each("nodes 0", "clients 0", "requests -1", "rounds 0", "window 0", "timeout 0s", "loss 101")
+  with_tool(() => {
+    result = run_command("random --{option}")
+    expect result.exit_code == 2 and result.stdout == ""
+    expect result.stderr.contains("--{option.cut(' ').0}")
+  })
+}

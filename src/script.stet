@@ -1,7 +1,7 @@
 // Reads a script: some settings, and then one step on each line. README.md lists them.
 import time
 import ./client { Window }
-import ./cluster { NodeCount, Setup, Step }
+import ./cluster { Count, Setup, Step }
 import ./edits { Edit }
 import ./network { Party, Percent }
 import ./node { ClientId, NodeId }
@@ -62,7 +62,7 @@ fn Script.add_line(edit self, words: [Str]) {
 
   match (keyword, words[1..]) {
     (:nodes, [count]) =>
-      @setup.nodes = NodeCount.of(number(count)) else fail mistake(count, "1 or more")
+      @setup.nodes = Count.of(number(count)) else fail mistake(count, "1 or more")
     (:clients, [_, ..]) => for name in words[1..] { @add_client(name) }
     (:window, [count]) =>
       @setup.window = Window.of(number(count)) else fail mistake(count, "1 or more")
