@@ -22,7 +22,10 @@ fn ticked(
 // The rule that these events break, after the request has run at position 1.
 fn broken_by(events: [Event]) -> Rule? {
   var audit = Audit()
-  start: List<Event> = [:sent(0, 0, :request(id, :append("milk"), Receipt {})), decided(1, ran)]
+  start: List<Event> = [
+    :sent(0, 0, :request(id, :append("milk"), Frozen.of(Receipt {}))),
+    decided(1, ran),
+  ]
   for event in start + events {
     audit.observe(event) catch rule { return rule }
   }

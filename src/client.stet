@@ -49,7 +49,11 @@ pub fn Client.is_idle(self) -> Bool { @unfinished() == 0 and not @owes_receipt }
 
 // Lets some time pass, and sends whatever is due.
 pub fn Client.tick(edit self, elapsed: Duration, edit effects: List<Effect>) {
-  @retry(elapsed, edit effects)
+  if edit @link is :opening(attempt) {
+    if attempt.renew_if_due(elapsed, edit @target, @cluster_size) {
+      effects.push(:send(@target, :open(@session_timeout)))
+    }
+  }
 
   // A request is never moved to a new session, where it would look new.
   if @link is :ending and @pending.is_empty() { @link = :closed }
@@ -58,17 +62,24 @@ pub fn Client.tick(edit self, elapsed: Duration, edit effects: List<Effect>) {
     effects.push(:send(@target, :open(@session_timeout)))
   }
 
+  var due = List<Int>()
+  for number, edit request in @pending {
+    if request.attempt.renew_if_due(elapsed, edit @target, @cluster_size) { due.push(number) }
+  }
+
   while @link is :open and @pending.size < @window {
     change = @unsent.pop_front() else break
     @last_number += 1
     @pending[@last_number] = Pending { change, attempt: Attempt { node: @target } }
-    @send_request(@last_number, edit effects)
+    due.push(@last_number)
   }
+
+  if not due.is_empty() { @send_requests(due.sorted(), edit effects) }
 
   // This is sent only once. If it's lost, the next request or the session's expiry frees the
   // replies.
   if @owes_receipt and @link is :open and @pending.is_empty() {
-    effects.push(:send(@target, :report(@session, @receipt())))
+    effects.push(:send(@target, :report(@session, Frozen.of(@receipt()))))
   }
 
   if @pending.is_empty() { @owes_receipt = false }
@@ -96,25 +107,13 @@ pub fn Client.receive(edit self, from: NodeId, reply: Reply, edit effects: List<
   }
 }
 
-fn Client.retry(edit self, elapsed: Duration, edit effects: List<Effect>) {
-  if edit @link is :opening(attempt) {
-    if attempt.renew_if_due(elapsed, edit @target, @cluster_size) {
-      effects.push(:send(@target, :open(@session_timeout)))
-    }
+fn Client.send_requests(self, numbers: [Int], edit effects: List<Effect>) {
+  receipt = Frozen.of(@receipt())
+  for number in numbers {
+    request = @pending[number]
+    id = RequestId { session: @session, number }
+    effects.push(:send(request.attempt.node, :request(id, request.change, receipt)))
   }
-
-  var due = List<Int>()
-  for number, edit request in @pending {
-    if request.attempt.renew_if_due(elapsed, edit @target, @cluster_size) { due.push(number) }
-  }
-
-  for number in due.sorted() { @send_request(number, edit effects) }
-}
-
-fn Client.send_request(self, number: Int, edit effects: List<Effect>) {
-  request = @pending[number]
-  id = RequestId { session: @session, number }
-  effects.push(:send(request.attempt.node, :request(id, request.change, @receipt())))
 }
 
 fn Client.receipt(self) -> Receipt {

@@ -15,7 +15,7 @@ fn decided(number: Int, verdict: Verdict = :executed(:added(0))) -> Reply {
 }
 
 fn request(to: NodeId, number: Int, through: Int, missing: [Int], session: Int = 5) -> Effect {
-  receipt = Receipt { through, missing: Set.of(missing) }
+  receipt = Frozen.of(Receipt { through, missing: Set.of(missing) })
   :send(to, :request(RequestId { session, number }, :remove(Size(number)), receipt))
 }
 
@@ -25,7 +25,7 @@ fn busy_client() -> Client {
   for number in 1..=3 { client.enqueue(:remove(number)) }
   expect client.after(1ms) == [:send(0, :open(10s))]
   _ = client.hear(:done(:opened(5)))
-  expect client.after(1ms) == [request(0, 1, 1, [1]), request(0, 2, 2, [1, 2])]
+  expect client.after(1ms) == [request(0, 1, 2, [1, 2]), request(0, 2, 2, [1, 2])]
   client
 }
 
@@ -58,7 +58,7 @@ test "the last replies are reported on their own, once" {
     _ = client.hear(decided(number))
   }
 
-  expect client.after(1ms) == [:send(0, :report(5, Receipt { through: 3 }))]
+  expect client.after(1ms) == [:send(0, :report(5, Frozen.of(Receipt { through: 3 })))]
   expect client.is_idle() and client.after(1h).is_empty()
 }
 

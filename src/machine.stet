@@ -8,11 +8,12 @@ import ./receipts { Receipt }
 pub type SessionId = Int
 pub data RequestId { session: SessionId, number: Int }
 
+// A receipt is as large as its client's window, so the copies of a command share it.
 pub type Command =
   | tick            // Only carries a timestamp, so that sessions expire while the log is quiet.
   | open(Duration)  // The session's timeout is in the log, so that replicas can't disagree on it.
-  | request(RequestId, Edit, Receipt)
-  | report(SessionId, Receipt)  // For a client that has no request to carry its receipt.
+  | request(RequestId, Edit, Frozen<Receipt>)
+  | report(SessionId, Frozen<Receipt>)  // For a client that has no request to carry its receipt.
 
 pub type Verdict = executed(Answer) | replayed(Answer) | refused(Refusal)
 
@@ -151,7 +152,7 @@ pub fn Machine.apply(edit self, stamp: Moment, command: Command) -> Applied {
 }
 
 // The receipt in this command, if the command comes from that session.
-pub spec fn receipt_from(session: SessionId, command: Command) -> Receipt? {
+pub spec fn receipt_from(session: SessionId, command: Command) -> Frozen<Receipt>? {
   match command {
     :request(id, _, receipt) if id.session == session => receipt
     :report(id, receipt) if id == session => receipt

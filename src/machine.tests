@@ -3,13 +3,13 @@ fn request(session: SessionId, number: Int, change: Edit, received: [Int] = []) 
   :request(RequestId { session, number }, change, receipt_for(received))
 }
 
-fn receipt_for(received: [Int]) -> Receipt {
+fn receipt_for(received: [Int]) -> Frozen<Receipt> {
   var receipt = Receipt { through: received.max() else 0 }
   for number in 1..=receipt.through {
     if not received.has(number) { receipt.missing.add(number) }
   }
 
-  receipt
+  Frozen.of(receipt)
 }
 
 fn at(time: Duration) -> Moment { Moment.epoch() + time }

@@ -79,7 +79,9 @@ fn Bench.with_session() -> Bench {
 
 const first_request = RequestId { session: 2, number: 1 }
 
-fn add(item: Str) -> Command { :request(first_request, :append(item), Receipt {}) }
+fn add(item: Str) -> Command {
+  :request(first_request, :append(item), Frozen.of(Receipt {}))
+}
 
 test "a node that hears from no leader stands, and a majority elects it" {
   var bench = Bench(3)
