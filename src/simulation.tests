@@ -1,0 +1,164 @@
+// Whole runs with faults. The audit watches each one, and these tests then judge it in other ways.
+import ./chaos { Chaos }
+import ./edits { Answer, Edit }
+import ./machine { Command, Outcome, RequestId, SessionId, Verdict }
+import ./network { Percent }
+
+type Few = Int where 1 <= it <= 5
+type Noise = Percent where it <= 40
+
+fn run_quietly(script: Script) -> Finished {
+  run(script, (_, _, _) => {})
+}
+
+// The spec's rules, with nothing ever freed or removed: each question is answered from the whole
+// past.
+type Model {
+  items: List<Text> = [],
+  heard: List<(SessionId, Moment)> = [],
+  reported: Set<RequestId> = Set(),
+  answers: Map<RequestId, Answer> = Map(),
+  timeout: Duration,
+}
+
+fn Model.is_live(self, session: SessionId, now: Moment) -> Bool {
+  @heard.any(((id, time)) => id == session and now < time + @timeout)
+}
+
+fn Model.apply(edit self, position: Int, now: Moment, command: Command) -> Outcome {
+  match command {
+    :tick => :ticked
+    :open(_) => {
+      @heard.push((position, now))
+      :opened(position)
+    }
+    :report(session, receipt) => {
+      @hear(session, now, receipt.through, receipt.missing)
+      :reported
+    }
+    :request(id, change, receipt) => {
+      @hear(id.session, now, receipt.through, receipt.missing)
+      :decided(id, @decide(id, change, now))
+    }
+  }
+}
+
+fn Model.hear(edit self, session: SessionId, now: Moment, through: Int, missing: Set<Int>) {
+  if not @is_live(session, now) { return }
+  @heard.push((session, now))
+  for number in 1..=through {
+    if not missing.has(number) { @reported.add(RequestId { session, number }) }
+  }
+}
+
+fn Model.decide(edit self, id: RequestId, change: Edit, now: Moment) -> Verdict {
+  if not @is_live(id.session, now) { return :refused(:expired) }
+  if @reported.has(id) { return :refused(:already_received) }
+  if @answers.get(id) is some(answer) { return :replayed(answer) }
+  size = @items.size
+  answer: Answer = match change {
+    :append(item) => {
+      @items.push(item)
+      :added(size)
+    }
+    :insert(at, item) if at <= size => {
+      @items.insert(at, item)
+      :added(at)
+    }
+    :remove(at) if at < size => :removed(@items.remove(at))
+    else => :out_of_range(size)
+  }
+
+  @answers[id] = answer
+  :executed(answer)
+}
+
+test "every verdict and expiry matches a model that forgets nothing" (
+  seed: Int,
+  nodes: Few,
+  window: Few,
+  loss: Noise,
+  repeat: Noise,
+) {
+  finished = run_quietly(Chaos { seed, nodes, window, loss, repeat, timeout: 1s }.script())
+  var model = Model { timeout: 1s }, live = List<SessionId>()
+  for index, (entry, applied) in finished.audit.log {
+    expect applied.expired.sorted() == live.filter(id => not model.is_live(id, entry.stamp))
+    live.retain(id => model.is_live(id, entry.stamp))
+    expect applied.outcome == model.apply(index + 1, entry.stamp, entry.command)
+    if entry.command is :open(_) { live.push(index + 1) }
+  }
+
+  for node in finished.cluster.nodes {
+    expect node.machine.items == model.items and node.machine.sessions.keys().sorted() == live
+  }
+}
+
+// This looks only at what a user can see: the answers that clients heard, and the final list.
+test "an item that was added is there once, and one that was refused at most once" (
+  seed: Int,
+  nodes: Few,
+  clients: Few,
+  loss: Noise,
+) {
+  var script = Chaos { seed, nodes, clients, loss, repeat: 30 }.script()
+  for index, edit step in script.steps {
+    if step is :enqueue(client, _) { step = :enqueue(client, :append("{index}")) }
+  }
+
+  finished = run_quietly(script)
+  items = finished.cluster.nodes[0].machine.items
+  expect Set.of(items).size == items.size and finished.audit.requests.size == 40
+  for _, record in finished.audit.requests {
+    match record.received {
+      some(:executed(:added(at)) | :replayed(:added(at))) => {
+        expect record.change == :append(items[at])
+      }
+      else => { expect record.received == :refused(:expired) }
+    }
+  }
+}
+
+test "with a long timeout, every request runs, and a session keeps at most a window of replies" (
+  seed: Int,
+  window: Few,
+  loss: Noise,
+) {
+  var saved = Set<RequestId>()
+  finished = run(Chaos { seed, window, loss, timeout: 1h }.script(), (_, event, audit) => {
+    :applied(_, position, _, applied) = event else return
+    if position <= audit.log.size { return }
+    for id in applied.freed { saved.swap_remove(id) }
+    if applied.outcome is :decided(id, :executed(_)) {
+      saved.add(id)
+      expect saved.count(other => other.session == id.session) <= window
+    }
+  })
+
+  expect finished.audit.requests.count((_, record) => record.answer() is not none) == 40
+}
+
+test "once the clients go quiet, every replica ends with an empty table" (seed: Int) {
+  var script = Chaos { seed }.script()
+  script.steps += [:settle, :wait(2500ms)]
+  expect run_quietly(script).cluster.nodes.all(node => node.machine.sessions.is_empty())
+}
+
+// The tests above would show little if the made-up runs never reached the hard cases.
+test "made-up runs have replays across leaders, and both kinds of refused retry" {
+  var across_leaders = 0, expired_after_running = 0, late_copies = 0
+  for seed in 1..=10 {
+    audit = run_quietly(Chaos { seed }.script()).audit
+    for _, record in audit.requests {
+      (ran_at, :executed(_)) = record.verdicts[0] else continue
+      for (position, verdict) in record.verdicts[1..] {
+        is_new_term = audit.log[position - 1].0.term > audit.log[ran_at - 1].0.term
+        if verdict is :replayed(_) and is_new_term { across_leaders += 1 }
+        if verdict is :refused(:expired) { expired_after_running += 1 }
+        if verdict is :refused(:already_received) { late_copies += 1 }
+      }
+    }
+  }
+
+  expect across_leaders >= 5 and expired_after_running >= 5 and late_copies >= 5
+}
