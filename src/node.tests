@@ -223,6 +223,14 @@ test "an entry from an earlier term isn't committed just because a majority has 
   expect bench.nodes[0].machine.position == 2
 }
 
+test "a follower's answer from an earlier term commits nothing" {
+  var bench = Bench.with_session()
+  bench.elect(0, [0, 1, 2])
+  bench.submit(0, add("milk"))
+  bench.deliver(Letter { from: 1, to: 0, message: Message { term: 1, body: :accepted(3) } })
+  expect bench.nodes[0].is_leader() and bench.nodes[0].machine.position == 2
+}
+
 // Takes one step of a schedule that's far worse than any network's: any node may stand or crash at
 // any time, and any message may be lost, repeated or held back for many terms.
 fn Bench.misbehave(edit self, edit rng: random.Rng, step: Int) {
