@@ -1,0 +1,31 @@
+#!/bin/sh
+# Runs the built program, $PROGRAM, on many seeds and at large sizes.
+set -eu
+
+# Runs a made-up script, and checks that it settled with every request accounted for.
+expect_requests() {
+  requests=$1
+  shift
+  "$PROGRAM" random --quiet "$@" > out || { echo "failed: random $*"; exit 1; }
+  tail -n 2 out | grep -q "^$requests requests, " || { echo "lost requests: random $*"; exit 1; }
+  [ "$(tail -n 1 out)" = "Every rule held." ]
+}
+
+for seed in $(seq 1 100); do
+  expect_requests 40 --seed "$seed" --nodes $((seed % 7 + 1)) --loss $((seed % 50))
+done
+
+expect_requests 100,000 --requests 100000 --clients 20 --rounds 20
+expect_requests 5,000 --requests 5000 --window 1000
+expect_requests 40 --nodes 101
+expect_requests 40 --loss 100
+expect_requests 40 --repeat 100
+expect_requests 40 --timeout 1us
+
+printf 'clients ann\nann append milk\n' | "$PROGRAM" play - > out
+grep -qF 'ann#1 append milk: EXECUTED, added at 0' out
+
+code=0
+printf 'crash n9\n' | "$PROGRAM" play - > out 2> err || code=$?
+[ "$code" = 2 ]
+grep -qF 'line 1: expected a node from n1 to n3' err
