@@ -6,6 +6,9 @@ import ./edits { Edit }
 import ./network { Party, Percent }
 import ./node { ClientId, NodeId }
 
+// A Moment ends after about 18,000 years. A log that got there would never expire another session.
+const max_clock_shifts = 24h * 365 * 10_000
+
 pub data Script { setup: Setup, client_names: List<Text>, steps: List<Step> }
 
 pub data Invalid { line: Int, message: Text }
@@ -78,7 +81,7 @@ fn Script.parse_step(self, keyword: Keyword, operands: [Str]) -> Step {
     (:elect, [name]) => :elect(@node(name))
     (:crash, [name]) => :crash(@node(name))
     (:restart, [name]) => :restart(@node(name))
-    (:clock, [name, shift]) => :shift_clock(@node(name), signed_duration(shift))
+    (:clock, [name, shift]) => :shift_clock(@node(name), @clock_shift(shift))
     (:isolate, [name]) => :fault(:isolate(@party(name)))
     (:deafen, [name]) => :fault(:deafen(@party(name)))
     (:delay, [name, length]) => :fault(:delay(@party(name), duration(length)))
@@ -122,6 +125,20 @@ fn Script.node(self, name: Str) -> NodeId {
 fn Script.party(self, name: Str) -> Party {
   if node_number(name) is not none { return :node(@node(name)) }
   :client(@find_client(name) else fail mistake(name, "a node or a client"))
+}
+
+fn Script.clock_shift(self, word: Str) -> Duration {
+  shift = signed_duration(word)
+  var total = shift.abs()
+  for step in @steps {
+    if step is :shift_clock(_, earlier) { total += earlier.abs() }
+  }
+
+  if total > max_clock_shifts {
+    fail Mistake { message: "clocks can shift by 10,000 years in all" }
+  }
+
+  shift
 }
 
 fn number(word: Str) -> Int { word.to_int() else fail mistake(word, "a whole number") }

@@ -54,21 +54,23 @@ fn complaint(lines: Str) -> Text {
 }
 
 test complaint {
-  "bo append tea"     => "2: expected a setting, a step or a client, but found `bo`"
-  "ann append"        => "2: expected `append ITEM`, `insert INDEX ITEM` or `remove INDEX`"
-  "ann remove -1"     => "2: expected an index, from 0, but found `-1`"
-  "crash n4"          => "2: expected a node from n1 to n3, but found `n4`"
-  "crash n0"          => "2: expected a node from n1 to n3, but found `n0`"
-  "crash"             => "2: expected `crash NODE`"
-  "isolate bo"        => "2: expected a node or a client, but found `bo`"
-  "nodes 0"           => "2: expected 1 or more, but found `0`"
-  "nodes"             => "2: expected `nodes COUNT`"
-  "window many"       => "2: expected a whole number, but found `many`"
-  "wait 5"            => "2: expected a duration, such as 250ms or 2s, but found `5`"
-  "timeout 0s"        => "2: expected a duration above zero, but found `0s`"
-  "loss 101"          => "2: expected a number from 0 to 100, but found `101`"
-  "clients ann"       => "2: expected a name that's free, but found `ann`"
-  "clients wait"      => "2: expected a name that's free, but found `wait`"
-  "clients n7"        => "2: expected a name that's free, but found `n7`"
-  "crash n3\nnodes 2" => "3: settings go before the first step"
+  "bo append tea"                    => "2: expected a setting, a step or a client, but found `bo`"
+  "ann append"                       => "2: expected `append ITEM`, `insert INDEX ITEM` or `remove INDEX`"
+  "ann remove -1"                    => "2: expected an index, from 0, but found `-1`"
+  "crash n4"                         => "2: expected a node from n1 to n3, but found `n4`"
+  "crash n0"                         => "2: expected a node from n1 to n3, but found `n0`"
+  "crash"                            => "2: expected `crash NODE`"
+  "isolate bo"                       => "2: expected a node or a client, but found `bo`"
+  "nodes 0"                          => "2: expected 1 or more, but found `0`"
+  "nodes"                            => "2: expected `nodes COUNT`"
+  "window many"                      => "2: expected a whole number, but found `many`"
+  "wait 5"                           => "2: expected a duration, such as 250ms or 2s, but found `5`"
+  "timeout 0s"                       => "2: expected a duration above zero, but found `0s`"
+  "loss 101"                         => "2: expected a number from 0 to 100, but found `101`"
+  "clients ann"                      => "2: expected a name that's free, but found `ann`"
+  "clients wait"                     => "2: expected a name that's free, but found `wait`"
+  "clients n7"                       => "2: expected a name that's free, but found `n7`"
+  "clock n1 +30000y"                 => "2: clocks can shift by 10,000 years in all"
+  "clock n1 -6000y\nclock n1 +6000y" => "3: clocks can shift by 10,000 years in all"
+  "crash n3\nnodes 2"                => "3: settings go before the first step"
 }
