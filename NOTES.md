@@ -5,6 +5,8 @@
   cluster can't tell a first try from a retry, so it refuses both.
 - **What does a client do with a refused request?** It reports that the outcome is unknown, and never
   sends that edit again. It opens a new session for the edits that it hasn't sent yet.
+- **Do a client's requests run in the order that it sent them?** Not those that are in flight
+  together: they run in the order that they reach the log. A window of 1 keeps them in order.
 
 ## Rules that must always hold
 1. My request changes the list at most once, however often I retry it and whoever leads.
@@ -14,3 +16,22 @@
    whole timeout, by the log's timestamps.
 5. Once my session has expired, its requests are refused, and are never run as new.
 6. An edit that I was told about is never lost: every replica applies the same log in the same order.
+
+## Other rules
+- A session's id is the log position that opened it. A repeated open makes a spare session, which is
+  never used, and expires.
+- Any request, retry or receipt that reaches the log keeps its session alive. Clients send nothing
+  just to keep one alive.
+- An entry expires sessions before its own command runs, so a retry that's exactly a timeout late is
+  refused.
+- A retry is known by its session and number alone. If it carries another edit, that's ignored.
+- An edit whose index is out of range counts as executed, and that answer is replayed like any other.
+- Only the leader that took a request replies to it. A client retries after 300 ms, at the next node,
+  or at once if it's redirected.
+- A client that has nothing more to send reports its last replies once. If that's lost, they're kept
+  until its next request or its session's expiry.
+- The log's time never goes back. A leader whose clock is fast expires sessions early. One whose
+  clock is behind the log carries on from the last timestamp, so the time between that entry and its
+  election doesn't count as idle.
+- A cluster is called stuck if it makes no progress for 60 simulated seconds after its faults end.
+- A script's clock shifts may add up to 10,000 years, which keeps timestamps in their range.

@@ -1,4 +1,104 @@
 # Retries Across Leaders
 
-A replicated log with client sessions, on a simulated network. SPEC.md describes it, and NOTES.md
-lists the rules that it has to keep.
+A client whose request times out can't tell whether it happened. This program simulates a cluster
+that makes retrying safe. Its nodes run list edits through a majority log (Raft), and keep a
+replicated table of sessions and saved replies. Each copy of a request that reaches the log is:
+
+- **executed,** if it's the first
+- **replayed,** with the original answer, if it has already run
+- **refused,** if its session has expired, or its client has reported that it has the reply
+
+## Running it
+
+    stet build
+    tmp/main play examples/lost-reply.txt
+    tmp/main random --seed 2 --nodes 5 --quiet
+
+`play` runs a script, and `random` makes one up from a seed (`random --help` lists its options). Both
+print a trace and then a summary, or with `--quiet`, just the summary. In this part of the first
+example, the leader crashes before ann hears its replies:
+
+      0.182  log 5 [0.176] ann#3 remove 0: EXECUTED, removed milk
+      0.188  log 6 [0.177] ann#2 append eggs: EXECUTED, added at 0
+      0.273  > crash n1
+      ...
+      0.279  n2 leads term 2
+      0.295  log 7 [0.279] tick
+      0.474  ann resends #2 to n2
+      0.474  ann resends #3 to n2
+      0.479  log 8 [0.477] ann#3 remove 0: REPLAYED, removed milk
+      0.483  ann hears #3: removed milk
+      0.490  log 9 [0.478] ann#2 append eggs: REPLAYED, added at 0
+      0.497  ann hears #2: added at 0
+      0.497  ann sends a receipt to n2
+      0.517  log 10 [0.505] receipt from ann; frees #2 #3
+
+Each line begins with the simulated time in seconds. `>` marks a step of the script, and `log 5
+[0.176]` is the entry at position 5, with its leader's timestamp. examples/expired.txt and
+examples/late-copy.txt show the two kinds of refusal.
+
+The exit code is 0 if every rule held, 1 if one was broken or the cluster got stuck, 2 for a bad
+script or option, and 3 if output was lost.
+
+## Scripts
+
+A script has its settings first, and then one step on each line. A word that begins with `#` starts a
+comment. The nodes are n1, n2 and so on. Every run begins by electing n1, and ends with `settle`.
+
+| Line | What it does |
+|-|-|
+| `clients ann bo` | Names the clients. |
+| `nodes 3`, `window 4`, `timeout 2s`, `seed 1` | The other settings, with their defaults. A client keeps up to `window` requests in flight, and its session may be idle for less than `timeout`. |
+| `ann append milk`, `ann insert 0 eggs`, `ann remove 0` | Gives a client an edit to send. Indexes count from 0. |
+| `wait 100ms` | Lets time pass. No other step does, apart from `settle`. |
+| `elect n2` | The node stands for election now, if it's running. It loses if its log is behind. |
+| `crash n1`, `restart n1` | A node keeps its term, its vote and its log, and rebuilds the rest. |
+| `clock n2 +1h` | Moves a node's clock, forward or back. |
+| `isolate ann`, `deafen n1` | Cuts off a client or a node, or just what's sent to it. |
+| `delay ann 1s` | What it sends takes that much longer. |
+| `partition n1 n2` | Cuts these nodes off from the other nodes. Clients reach both sides. |
+| `heal` | Ends every `isolate`, `deafen`, `delay` and `partition`. |
+| `loss 10`, `repeat 10` | That percentage of messages is lost, or arrives again up to 3 s later. |
+| `settle` | Ends all network faults, restarts what's down, and waits until every request has a verdict and every replica has caught up. |
+
+Logs are never compacted, so memory grows with the run, and a restart takes longer as it goes on.
+100,000 requests take about 3 s and 200 MB.
+
+## What's proved, and what's only tested
+
+**Proved,** of one replica's list and session table, for any log whatever (src/machine.stet and
+src/promises.stet):
+- A request changes the list at most once, and nothing else changes it.
+- A replayed answer equals the original.
+- A saved reply is kept until a receipt in the log covers it or its session expires, and is freed then.
+- A session expires at the first entry that finds it idle for its whole timeout, by the log's
+  timestamps alone. So replicas that apply the same log expire it at the same position.
+- From then on, its requests are refused and change nothing.
+- A request is refused only if its session is gone or a receipt covers it.
+
+It's also proved that a node's term never goes back, that its recorded vote never changes within a
+term, and that the receipt a client builds never covers a request that it's waiting for or has yet to
+number.
+
+**Checked on every run,** by an audit that watches from outside (src/audit.stet), and not proved:
+that a term has one leader, that all replicas apply the same log with the same results and lose none
+of it, that a client hears only what's in that log, and that no reply is freed before its client
+really has it. The audit also checks again that no request runs twice, that replays match, and that
+expired sessions are refused. A node checks on every append that no entry that it has applied is
+replaced.
+
+**Only tested:** that elections and replication pass those checks under crashes, partitions, bad
+clocks and lost, late or repeated messages; that every request gets a verdict once the faults end;
+that a client never moves a request to a new session; that a quiet cluster still expires its sessions,
+and keeps at most a window of replies for each; and the scripts, the trace and the summary. Whole runs
+are compared with a plain model that forgets nothing.
+
+## The code
+
+| In src/ | |
+|-|-|
+| edits, receipts, machine | The replicated state: the list and the session table |
+| node, client | The rules that each one follows. They do no input or output |
+| network, cluster, simulation, audit | The simulated world, and the checks on it |
+| script, chaos | Reading a script, or making one up |
+| main, trace, summary, words | The command and its output |
