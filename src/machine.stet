@@ -120,6 +120,12 @@ pub fn Machine.apply(edit self, stamp: Moment, command: Command) -> Applied {
     }
   }
 
+  // `freed` names each reply that a surviving session drops, and no others.
+  claim every id: RequestId {
+    result.freed.has(id)
+      == (@sessions.has(id.session) and (old self).has_reply(id) and not @has_reply(id))
+  }
+
   @position += 1
   @time = max(@time, stamp)
   expired = expire(edit @sessions, @time)
@@ -151,6 +157,10 @@ pub fn Machine.apply(edit self, stamp: Moment, command: Command) -> Applied {
   Applied { expired, freed, outcome }
 }
 
+pub spec fn Machine.has_reply(self, id: RequestId) -> Bool {
+  @sessions.get(id.session) is some(session) and session.replies.has(id.number)
+}
+
 // The receipt in this command, if the command comes from that session.
 pub spec fn receipt_from(session: SessionId, command: Command) -> Frozen<Receipt>? {
   match command {
@@ -176,6 +186,13 @@ fn Session.is_idle(self, now: Moment) -> Bool { now - @last_heard >= @timeout }
 // Frees the replies that the client has, and says which. The receipt stays in their place, because
 // a copy of one of those requests may still be on its way, and must not look new.
 fn Session.hear(edit self, id: SessionId, receipt: Receipt, now: Moment) -> List<RequestId> {
+  claim every request: RequestId {
+    result.has(request)
+      == (request.session == id
+        and (old @replies).has(request.number)
+        and receipt.covers(request.number))
+  }
+
   @last_heard = now
   @received.merge(receipt)
   freed = @replies.keys().filter(number => receipt.covers(number))

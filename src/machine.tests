@@ -53,6 +53,16 @@ test "a receipt frees just the replies that it covers, and a late copy is then r
   expect machine.items.size == 3
 }
 
+test "a reply is named as freed only once, and not when its session expires" {
+  var machine = with_one_session()
+  for number in 1..=3 { _ = machine.verdict(request(1, number, :append("milk"))) }
+  fourth = request(1, 4, :append("milk"), received: [2])
+  expect machine.apply(at(0s), fourth).freed == [RequestId { session: 1, number: 2 }]
+  expect machine.apply(at(0s), fourth).freed.is_empty()
+  expect machine.apply(at(10s), :report(1, receipt_for([1, 2, 3])))
+    == Applied { expired: [1], outcome: :reported }
+}
+
 test "a request that was overtaken by later ones still runs" {
   var machine = with_one_session()
   _ = machine.verdict(request(1, 2, :append("eggs")))
