@@ -3,7 +3,7 @@
 // that it checks, and should stay that way.
 import ./cluster { Event }
 import ./edits { Answer, Edit }
-import ./machine { Applied, RequestId, SessionId, Verdict }
+import ./machine { Applied, Command, RequestId, SessionId, Verdict }
 import ./node { ClientId, Entry, Node, NodeId }
 
 pub table Rule    | text: Str {
@@ -11,6 +11,7 @@ pub table Rule    | text: Str {
   same_log        | "two replicas differ at one log position"
   at_most_once    | "a request ran twice"
   same_answer     | "a replayed answer wasn't the original"
+  timely_expiry   | "a session expired too early or too late"
   stays_expired   | "an expired session's request wasn't refused"
   fair_refusal    | "a request was refused for no good reason"
   safe_freeing    | "a reply was freed before its client had it"
@@ -28,12 +29,17 @@ pub data Record {
 // Which replicas have expired a session. One that did so anywhere but at `position` breaks a rule.
 pub data Expiry { position: Size, replicas: Set<NodeId> = Set() }
 
+// What the log's commands and timestamps say of a session that hasn't expired.
+data Lease { timeout: Duration, ends: Moment }
+
 pub type Audit {
   pub readonly requests: Map<RequestId, Record> = Map(),
   pub readonly expiries: Map<SessionId, Expiry> = Map(),
   // Each position as it was first applied, by any replica.
   pub readonly log: List<(Entry, Applied)> = [],
   leaders: Map<Int, NodeId> = Map(),
+  leases: Map<SessionId, Lease> = Map(),
+  time: Moment = Moment.epoch(),  // The log's latest timestamp.
 }
 
 pub fn Audit.new() -> Audit { Audit {} }
@@ -81,7 +87,8 @@ pub fn Record.answer(self) -> Answer? {
 
 fn Audit.add_to_log(edit self, entry: Entry, applied: Applied) {
   @log.push((entry, applied))
-  for session in applied.expired { @expiries[session] = Expiry { position: @log.size } }
+  @check_expiries(entry.stamp, applied.expired)
+  @renew_lease(entry.command)
   for id in applied.freed { check(@requests[id].received is not none, :safe_freeing) }
 
   :decided(id, verdict) = applied.outcome else return
@@ -96,6 +103,28 @@ fn Audit.add_to_log(edit self, entry: Entry, applied: Applied) {
   }
 
   record.verdicts.push((@log.size, verdict))
+}
+
+// An entry has to expire the sessions whose time is up, and no others.
+fn Audit.check_expiries(edit self, stamp: Moment, expired: [SessionId]) {
+  @time = max(@time, stamp)
+  for session in expired {
+    check(@leases.swap_remove(session) is some(lease) and lease.ends <= @time, :timely_expiry)
+    @expiries[session] = Expiry { position: @log.size }
+  }
+
+  check(@leases.all((_, lease) => @time < lease.ends), :timely_expiry)
+}
+
+fn Audit.renew_lease(edit self, command: Command) {
+  match command {
+    :tick => {}
+    :open(timeout) => @leases[@log.size] = Lease { timeout, ends: @time + timeout }
+    :request(RequestId { session, .. }, _, _) | :report(session, _) => if edit @leases.get(session)
+        is some(lease) {
+      lease.ends = @time + lease.timeout
+    }
+  }
 }
 
 fn check(holds: Bool, rule: Rule) {

@@ -1,30 +1,44 @@
 // Real nodes never break a rule, so these tests forge the events of ones that do.
 import random
+import ./machine { Outcome }
 import ./receipts { Receipt }
 
 const id = RequestId { session: 1, number: 1 }
-const entry = Entry { term: 1, stamp: Moment.epoch(), command: :tick, client: none }
 const ran: Verdict = :executed(:added(0))
 
-fn decided(position: Size, verdict: Verdict) -> Event {
-  :applied(0, position, entry, Applied { expired: [], outcome: :decided(id, verdict) })
+fn no_receipt() -> Frozen<Receipt> { Frozen.of(Receipt {}) }
+
+fn entry(command: Command, time: Duration = 0s) -> Entry {
+  client: ClientId? = if command is :tick { none } else { 0 }
+  Entry { term: 1, stamp: Moment.epoch() + time, command, client }
+}
+
+fn logged(position: Size, entry: Entry, outcome: Outcome) -> Event {
+  :applied(0, position, entry, Applied { expired: [], outcome })
+}
+
+fn decided(position: Size, verdict: Verdict, time: Duration = 0s) -> Event {
+  logged(position, entry(:request(id, :append("milk"), no_receipt()), time), :decided(id, verdict))
 }
 
 fn ticked(
   position: Size,
+  time: Duration = 0s,
   node: NodeId = 0,
   take expired: List<SessionId> = [],
   take freed: List<RequestId> = [],
 ) -> Event {
-  :applied(node, position, entry, Applied { expired, freed, outcome: :ticked })
+  :applied(node, position, entry(:tick, time), Applied { expired, freed, outcome: :ticked })
 }
 
-// The rule that these events break, after the request has run at position 1.
+// The rule that these events break, after session 1 has been opened with a timeout of 10 s, and the
+// request has run at position 2.
 fn broken_by(events: [Event]) -> Rule? {
   var audit = Audit()
   start: List<Event> = [
-    :sent(0, 0, :request(id, :append("milk"), Frozen.of(Receipt {}))),
-    decided(1, ran),
+    logged(1, entry(:open(10s)), :opened(1)),
+    :sent(0, 0, :request(id, :append("milk"), no_receipt())),
+    decided(2, ran),
   ]
   for event in start + events {
     audit.observe(event) catch rule { return rule }
@@ -35,26 +49,44 @@ fn broken_by(events: [Event]) -> Rule? {
 
 test "a fair run passes" {
   events: List<Event> = [
-    decided(2, :replayed(:added(0))),
+    decided(3, :replayed(:added(0))),
     :received(0, id, :replayed(:added(0))),
-    ticked(3, freed: [id]),
-    decided(4, :refused(:already_received)),
-    ticked(5, expired: [1]),
-    ticked(5, node: 1, expired: [1]),
-    decided(6, :refused(:expired)),
+    ticked(4, freed: [id]),
+    decided(5, :refused(:already_received)),
+    ticked(6, 10s, expired: [1]),
+    ticked(6, 10s, node: 1, expired: [1]),
+    decided(7, :refused(:expired)),
   ]
   expect broken_by(events) is none
 }
 
 test "each broken rule is caught" {
+  expiry = ticked(3, 10s, expired: [1])
   expect broken_by([:elected(0, 1), :elected(1, 1)]) == :one_leader
-  expect broken_by([ticked(2, expired: [1]), ticked(2, node: 1)]) == :same_log
-  expect broken_by([decided(2, ran)]) == :at_most_once
-  expect broken_by([decided(2, :replayed(:added(1)))]) == :same_answer
-  expect broken_by([ticked(2, expired: [1]), decided(3, :replayed(:added(0)))]) == :stays_expired
-  expect broken_by([decided(2, :refused(each(:expired, :already_received)))]) == :fair_refusal
-  expect broken_by([ticked(2, freed: [id])]) == :safe_freeing
+  expect broken_by([expiry, ticked(3, 10s, node: 1)]) == :same_log
+  expect broken_by([decided(3, ran)]) == :at_most_once
+  expect broken_by([decided(3, :replayed(:added(1)))]) == :same_answer
+  expect broken_by([expiry, decided(4, :replayed(:added(0)))]) == :stays_expired
+  expect broken_by([decided(3, :refused(each(:expired, :already_received)))]) == :fair_refusal
+  expect broken_by([ticked(3, freed: [id])]) == :safe_freeing
   expect broken_by([:received(0, id, :executed(:added(1)))]) == :committed_reply
+}
+
+test "an expiry that's early, late, repeated or of no session is caught" {
+  expect broken_by([ticked(3, 10s - 1us, expired: [1])]) == :timely_expiry
+  expect broken_by([ticked(3, 10s)]) == :timely_expiry
+  expect broken_by([ticked(3, 10s, expired: [1]), ticked(4, 10s, expired: [1])]) == :timely_expiry
+  expect broken_by([ticked(3, expired: [7])]) == :timely_expiry
+}
+
+test "a retry or a receipt puts off an expiry, and counts from the log's latest time" {
+  renewal = each(
+    decided(4, :replayed(:added(0)), 1s),
+    logged(4, entry(:report(1, no_receipt()), 1s), :reported),
+  )
+  start = [ticked(3, 5s), renewal]
+  expect broken_by(start + [ticked(5, 15s - 1us, expired: [1])]) == :timely_expiry
+  expect broken_by(start + [ticked(5, 15s - 1us), ticked(6, 15s, expired: [1])]) is none
 }
 
 test "a replica that ends without an applied entry is caught" {
