@@ -16,6 +16,10 @@ pub table Rule    | text: Str {
   fair_refusal    | "a request was refused for no good reason"
   safe_freeing    | "a reply was freed before its client had it"
   committed_reply | "a client was told something that isn't in the log"
+  own_reply       | "a verdict went to a client that didn't ask for it"
+  own_session     | "a client used a session that it hadn't opened"
+  one_id          | "an edit wasn't sent under one id of its own"
+  true_entry      | "a request in the log isn't one that its client sent"
 }
 
 // All that has happened to one request.
@@ -32,12 +36,16 @@ pub data Expiry { position: Size, replicas: Set<NodeId> = Set() }
 // What the log's commands and timestamps say of a session that hasn't expired.
 data Lease { timeout: Duration, ends: Moment }
 
+// An edit that a client was given, and the session that it has been sent in, if any.
+data Given { change: Edit, session: SessionId? = none }
+
 pub type Audit {
   pub readonly requests: Map<RequestId, Record> = Map(),
   pub readonly expiries: Map<SessionId, Expiry> = Map(),
   // Each position as it was first applied, by any replica.
   pub readonly log: List<(Entry, Applied)> = [],
   leaders: Map<Int, NodeId> = Map(),
+  given: Map<ClientId, List<Given>> = Map(),
   leases: Map<SessionId, Lease> = Map(),
   time: Moment = Moment.epoch(),  // The log's latest timestamp.
 }
@@ -46,10 +54,13 @@ pub fn Audit.new() -> Audit { Audit {} }
 
 pub fn Audit.observe(edit self, event: Event) {
   match event {
+    :step(:enqueue(client, change)) => @given.get_or_insert(client, []).push(Given { change })
     :step(_) => {}
     :elected(node, term) => check(@leaders.get_or_insert(term, node) == node, :one_leader)
-    :sent(client, _, command) => if command is :request(id, change, _) {
-      _ = @requests.get_or_insert_by(id, () => Record { client, change })
+    :sent(client, _, command) => match command {
+      :tick | :open(_) => {}
+      :request(id, change, _) => @add_request(client, id, change)
+      :report(session, _) => @check_owner(client, session)
     }
     :applied(node, position, entry, applied) => {
       if position > @log.size { @add_to_log(entry, applied) }
@@ -57,8 +68,9 @@ pub fn Audit.observe(edit self, event: Event) {
       check(entry == first_entry and applied == first_applied, :same_log)
       for session in applied.expired { @expiries[session].replicas.add(node) }
     }
-    :received(_, id, verdict) => {
-      edit record = @requests[id]
+    :received(client, id, verdict) => {
+      edit record = @requests.get(id) else fail Rule.own_reply
+      check(record.client == client, :own_reply)
       check(record.verdicts.any(((_, logged)) => logged == verdict), :committed_reply)
       record.received = verdict
     }
@@ -85,14 +97,34 @@ pub fn Record.answer(self) -> Answer? {
   none
 }
 
+// A client's nth edit has to be its request number n, in the same session each time. Under a second
+// id it could run twice, and no replica could tell.
+fn Audit.add_request(edit self, client: ClientId, id: RequestId, change: Edit) {
+  @check_owner(client, id.session)
+  edit edits = @given.get(client) else fail Rule.one_id
+  edit given = edits.get(id.number - 1) else fail Rule.one_id
+  check(given.change == change and (given.session is none or given.session == id.session), :one_id)
+  given.session = id.session
+  _ = @requests.get_or_insert_by(id, () => Record { client, change })
+}
+
+fn Audit.check_owner(self, client: ClientId, session: SessionId) {
+  (entry, _) = @log.get(session - 1) else fail Rule.own_session
+  check(entry.command is :open(_) and entry.client == client, :own_session)
+}
+
 fn Audit.add_to_log(edit self, entry: Entry, applied: Applied) {
   @log.push((entry, applied))
   @check_expiries(entry.stamp, applied.expired)
   @renew_lease(entry.command)
-  for id in applied.freed { check(@requests[id].received is not none, :safe_freeing) }
+  for id in applied.freed {
+    check(@requests.get(id)?.received is not none, :safe_freeing)
+  }
 
   :decided(id, verdict) = applied.outcome else return
-  edit record = @requests[id]
+  :request(asked, change, _) = entry.command else fail Rule.true_entry
+  edit record = @requests.get(id) else fail Rule.true_entry
+  check(asked == id and change == record.change and entry.client == record.client, :true_entry)
   has_expired = @expiries.has(id.session)
   if has_expired { check(verdict == :refused(:expired), :stays_expired) }
   match verdict {

@@ -17,6 +17,10 @@ fn logged(position: Size, entry: Entry, outcome: Outcome) -> Event {
   :applied(0, position, entry, Applied { expired: [], outcome })
 }
 
+fn sent(client: ClientId, request: RequestId, item: Str) -> Event {
+  :sent(client, 0, :request(request, :append(item), no_receipt()))
+}
+
 fn decided(position: Size, verdict: Verdict, time: Duration = 0s) -> Event {
   logged(position, entry(:request(id, :append("milk"), no_receipt()), time), :decided(id, verdict))
 }
@@ -37,7 +41,8 @@ fn broken_by(events: [Event]) -> Rule? {
   var audit = Audit()
   start: List<Event> = [
     logged(1, entry(:open(10s)), :opened(1)),
-    :sent(0, 0, :request(id, :append("milk"), no_receipt())),
+    :step(:enqueue(0, :append("milk"))),
+    sent(0, id, "milk"),
     decided(2, ran),
   ]
   for event in start + events {
@@ -87,6 +92,35 @@ test "a retry or a receipt puts off an expiry, and counts from the log's latest 
   start = [ticked(3, 5s), renewal]
   expect broken_by(start + [ticked(5, 15s - 1us, expired: [1])]) == :timely_expiry
   expect broken_by(start + [ticked(5, 15s - 1us), ticked(6, 15s, expired: [1])]) is none
+}
+
+test "a verdict that reaches another client, or that nobody asked for, is caught" {
+  expect broken_by([:received(1, id, ran)]) == :own_reply
+  expect broken_by([:received(0, RequestId { ..id, number: 2 }, ran)]) == :own_reply
+}
+
+test "a client that uses another's session, or one that was never opened, is caught" {
+  expect broken_by([:step(:enqueue(1, :append("milk"))), sent(1, id, "milk")]) == :own_session
+  expect broken_by([:sent(1, 0, :report(1, no_receipt()))]) == :own_session
+  expect broken_by([sent(0, RequestId { ..id, session: each(0, 2, 3) }, "milk")]) == :own_session
+}
+
+test "an edit that moves to a new session or number, or a number that's reused, is caught" {
+  reopened = logged(3, entry(:open(10s)), :opened(3))
+  expect broken_by([reopened, sent(0, RequestId { ..id, session: 3 }, "milk")]) == :one_id
+  expect broken_by([sent(0, RequestId { ..id, number: 2 }, "milk")]) == :one_id
+  expect broken_by([:step(:enqueue(0, :append("tea"))), sent(0, id, "tea")]) == :one_id
+  expect broken_by([reopened, sent(0, id, "milk")]) is none
+}
+
+test "an entry that changes a request's edit, id or client is caught" {
+  forged = each(
+    entry(:request(id, :append("tea"), no_receipt())),
+    entry(:request(RequestId { ..id, number: 2 }, :append("milk"), no_receipt())),
+    Entry { ..entry(:request(id, :append("milk"), no_receipt())), client: 1 },
+    entry(:tick),
+  )
+  expect broken_by([logged(3, forged, :decided(id, :replayed(:added(0))))]) == :true_entry
 }
 
 test "a replica that ends without an applied entry is caught" {
