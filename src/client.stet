@@ -32,7 +32,30 @@ pub type Client {
   pending: Map<Int, Pending> = Map(),
   last_number: Int = 0,  // Numbers carry on across sessions, so each names one edit.
   owes_receipt: Bool = false,
+  // Every edit that it was given, and the session of each that has a number, in order. Only the
+  // proofs keep these.
+  given: ProofOnly<List<Edit>> = proof_only([]),
+  sent_in: ProofOnly<List<SessionId>> = proof_only([]),
 }
+  // The nth edit that it's given is request number n.
+  claim @sent_in.size == @last_number and @given.size == @last_number + @unsent.size
+  claim @unsent.items() == @given[@last_number..]
+  claim every number, request in @pending {
+    1 <= number <= @last_number
+      and request.change == @given[number - 1]
+      and @sent_in[number - 1] == @session
+  }
+
+  claim if @link is :closed | :opening(_) { @pending.is_empty() }
+
+  // A number never gets another edit or another session.
+  claim every method except [enqueue] { @given == old @given }
+  claim every method { (old @sent_in).is_prefix_of(@sent_in) }
+
+  // Once a request has had its verdict, it's never pending again.
+  claim every method {
+    every number, _ in @pending { (old @pending).has(number) or number > old @last_number }
+  }
 
 pub fn Client.new(cluster_size: Size, window: Window, session_timeout: Duration) -> Client {
   require cluster_size > 0
@@ -40,7 +63,12 @@ pub fn Client.new(cluster_size: Size, window: Window, session_timeout: Duration)
   Client { cluster_size, window, session_timeout }
 }
 
-pub fn Client.enqueue(edit self, take change: Edit) { @unsent.push_back(change) }
+pub fn Client.enqueue(edit self, take change: Edit) {
+  claim @given == old @given + [change]
+
+  @given = proof_only(@given + [change])
+  @unsent.push_back(change)
+}
 
 // How many of its edits have no verdict yet.
 pub fn Client.unfinished(self) -> Int { @unsent.size + @pending.size }
@@ -49,6 +77,13 @@ pub fn Client.is_idle(self) -> Bool { @unfinished() == 0 and not @owes_receipt }
 
 // Lets some time pass, and sends whatever is due.
 pub fn Client.tick(edit self, elapsed: Duration, edit effects: List<Effect>) {
+  claim every at in old effects.size..effects.size { @may_send(effects[at]) }
+
+  // It never gives up on a request, and it waits for each one that it numbers.
+  claim every number in 1..=@last_number {
+    @pending.has(number) == ((old @pending).has(number) or number > old @last_number)
+  }
+
   if edit @link is :opening(attempt) {
     if attempt.renew_if_due(elapsed, edit @target, @cluster_size) {
       effects.push(:send(@target, :open(@session_timeout)))
@@ -70,6 +105,7 @@ pub fn Client.tick(edit self, elapsed: Duration, edit effects: List<Effect>) {
   while @link is :open and @pending.size < @window {
     change = @unsent.pop_front() else break
     @last_number += 1
+    @sent_in = proof_only(@sent_in + [@session])
     @pending[@last_number] = Pending { change, attempt: Attempt { node: @target } }
     due.push(@last_number)
   }
@@ -86,6 +122,18 @@ pub fn Client.tick(edit self, elapsed: Duration, edit effects: List<Effect>) {
 }
 
 pub fn Client.receive(edit self, from: NodeId, reply: Reply, edit effects: List<Effect>) {
+  // It stops waiting for a request just when it passes on a verdict for that request's own id.
+  claim if reply is :done(:decided(id, verdict)) and (old self).awaits(id) {
+    effects == old effects + [:received(id, verdict)] and every number: Int {
+      @pending.has(number) == ((old @pending).has(number) and number != id.number)
+    }
+  } else {
+    identical(effects, old effects)
+      and every number: Int { @pending.has(number) == (old @pending).has(number) }
+  }
+
+  claim @last_number == old @last_number
+
   match reply {
     :redirect(leader) => {
       @target = leader
@@ -107,7 +155,32 @@ pub fn Client.receive(edit self, from: NodeId, reply: Reply, edit effects: List<
   }
 }
 
+spec fn Client.awaits(self, id: RequestId) -> Bool {
+  @pending.has(id.number) and @sent_in.get(id.number - 1) == id.session
+}
+
+// A request goes out only while it has no verdict, and with its number's own edit and session. A
+// receipt covers just the requests that have had a verdict.
+spec fn Client.may_send(self, effect: Effect) -> Bool {
+  match effect {
+    :send(_, :open(timeout)) => timeout == @session_timeout
+    :send(_, :request(id, change, receipt)) =>
+      @awaits(id) and @given.get(id.number - 1) == change and @is_true(receipt)
+    :send(_, :report(session, receipt)) => session == @session and @is_true(receipt)
+    :send(_, :tick) | :received(_, _) => false
+  }
+}
+
+spec fn Client.is_true(self, receipt: Receipt) -> Bool {
+  every number: Int {
+    receipt.covers(number) == (number <= @last_number and not @pending.has(number))
+  }
+}
+
 fn Client.send_requests(self, numbers: [Int], edit effects: List<Effect>) {
+  claim (old effects).is_prefix_of(effects)
+  claim every at in old effects.size..effects.size { @may_send(effects[at]) }
+
   receipt = Frozen.of(@receipt())
   for number in numbers {
     request = @pending[number]
@@ -118,9 +191,7 @@ fn Client.send_requests(self, numbers: [Int], edit effects: List<Effect>) {
 
 fn Client.receipt(self) -> Receipt {
   // It never reports a request that it's still waiting for, or one that it has yet to send.
-  claim every number: Int {
-    result.covers(number) == (number <= @last_number and not @pending.has(number))
-  }
+  claim @is_true(result)
 
   Receipt { through: @last_number, missing: Set.of(@pending.keys()) }
 }
