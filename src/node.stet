@@ -2,6 +2,7 @@
 // adds to a list of effects, which its driver carries out afterward.
 import random
 import ./machine { Applied, Command, Machine, Outcome }
+import ./replay { replay }
 
 const heartbeat_interval = 50ms
 const min_election_timeout = 150ms
@@ -72,6 +73,10 @@ pub type Node {
   // No entry that a node has applied is ever replaced. `follow` checks this on every append.
   claim @machine.position <= @log.size
   claim every method { (old @log)[..old @machine.position].is_prefix_of(@log) }
+
+  // Its list and its sessions are just what its own log gives, up to there.
+  claim replay(@log[..@machine.position]) is some(replayed)
+    and identical(replayed.machine, @machine)
 
 pub fn Node.new(id: NodeId, cluster_size: Size, take rng: random.Rng) -> Node {
   require id < cluster_size
