@@ -2,6 +2,7 @@
 // adds to a list of effects, which its driver carries out afterward.
 import random
 import ./machine { Applied, Command, Machine, Outcome }
+import ./raft { Letter, View }
 import ./replay { replay }
 
 const heartbeat_interval = 50ms
@@ -78,6 +79,18 @@ pub type Node {
   claim replay(@log[..@machine.position]) is some(replayed)
     and identical(replayed.machine, @machine)
 
+pub spec fn Node.view(self) -> View {
+  View {
+    id: @id,
+    cluster_size: @cluster_size,
+    term: @term,
+    voted_for: @voted_for,
+    role: @role,
+    log: @log,
+    applied: @machine.position,
+  }
+}
+
 pub fn Node.new(id: NodeId, cluster_size: Size, take rng: random.Rng) -> Node {
   require id < cluster_size
 
@@ -89,6 +102,8 @@ pub fn Node.new(id: NodeId, cluster_size: Size, take rng: random.Rng) -> Node {
 // Forgets all that a crash would lose. The list and the sessions are rebuilt from the log, once a
 // leader says how much of it is committed.
 pub fn Node.restart(edit self) {
+  claim raft.is_step((old self).view(), @view(), none)
+
   @role = :follower(none)
   @machine = Machine()
   @reset_election_timer()
@@ -98,6 +113,11 @@ pub fn Node.is_leader(self) -> Bool { @role is :leader(_) }
 
 // Lets some time pass. `clock` is this node's own wall clock, which is only used to stamp entries.
 pub fn Node.tick(edit self, elapsed: Duration, clock: Moment, edit effects: List<Effect>) {
+  claim raft.is_step((old self).view(), @view(), none)
+  claim every at in old effects.size..effects.size {
+    raft.may_do((old self).view(), @view(), none, effects[at])
+  }
+
   if @is_leader() {
     stamp = @stamp(clock)
     if @needs_tick(stamp) { @append(:tick, none, stamp, edit effects) }
@@ -117,6 +137,11 @@ pub fn Node.submit(
   clock: Moment,
   edit effects: List<Effect>,
 ) {
+  claim raft.is_step((old self).view(), @view(), none)
+  claim every at in old effects.size..effects.size {
+    raft.may_do((old self).view(), @view(), none, effects[at])
+  }
+
   match @role {
     :leader(_) => {
       stamp = @stamp(clock)
@@ -128,6 +153,11 @@ pub fn Node.submit(
 }
 
 pub fn Node.stand_for_election(edit self, edit effects: List<Effect>) {
+  claim raft.is_step((old self).view(), @view(), none)
+  claim every at in old effects.size..effects.size {
+    raft.may_do((old self).view(), @view(), none, effects[at])
+  }
+
   @term += 1
   @voted_for = @id
   @role = :candidate(Set())
@@ -137,6 +167,12 @@ pub fn Node.stand_for_election(edit self, edit effects: List<Effect>) {
 }
 
 pub fn Node.receive(edit self, from: NodeId, message: Message, edit effects: List<Effect>) {
+  spec heard = Letter { from, to: old @id, message }
+  claim raft.is_step((old self).view(), @view(), heard)
+  claim every at in old effects.size..effects.size {
+    raft.may_do((old self).view(), @view(), heard, effects[at])
+  }
+
   // A sender that's behind needs no reply, since the next leader or candidate will reach it.
   if message.term < @term { return }
   if message.term > @term {
@@ -219,6 +255,21 @@ fn Node.append(
 // A follower gets new entries only when it has answered the last append. Until then it gets empty
 // heartbeats, so that one that's down isn't sent an ever longer backlog.
 fn Node.replicate(edit self, elapsed: Duration, edit effects: List<Effect>) {
+  claim identical(@view(), View { ..(old self).view(), role: @role })
+  claim if old @role is :leader(_) { raft.knows_no_more(old @role, @role) }
+  claim if old @role is :leader(was) and @role is :leader(now) {
+    every position: Size { raft.copies(now, position) == raft.copies(was, position) }
+  }
+
+  claim (old effects).is_prefix_of(effects)
+  claim every at in old effects.size..effects.size {
+    effects[at] is :send(_, message)
+      and message.term == @term
+      and message.body is :append(append)
+      and raft.is_cut_from(append, @log)
+      and append.committed == @machine.position
+  }
+
   if edit @role is :leader(followers) {
     for peer, edit follower in followers {
       follower.until_heartbeat -= elapsed
@@ -239,6 +290,21 @@ fn Node.replicate(edit self, elapsed: Duration, edit effects: List<Effect>) {
 
 // Takes a leader's entries, and returns the answer for it.
 fn Node.follow(edit self, append: Append, edit effects: List<Effect>) -> Body {
+  proved require @role is :follower(_)
+  claim if raft.fits_onto(append, old @log) {
+    result is :accepted(position)
+      and position == append.after.position + append.entries.size
+      and raft.follows((old self).view(), @view(), append)
+  } else {
+    result is :rejected(_) and identical(self, old self)
+  }
+
+  claim @id == old @id and @cluster_size == old @cluster_size
+  claim (old effects).is_prefix_of(effects)
+  claim every at in old effects.size..effects.size {
+    raft.tells_of(@log, @machine.position, effects[at])
+  }
+
   start = append.after.position
   if start > @log.size { return :rejected(@log.size) }
   ours = end_of(@log[..start])
@@ -249,6 +315,9 @@ fn Node.follow(edit self, append: Append, edit effects: List<Effect>) -> Body {
 
   // An append may be late or repeated, so only a real conflict removes entries.
   for offset, entry in append.entries {
+    invariant raft.takes_entries(old @log, @log, start, append.entries[..offset])
+    invariant identical(self, Node { ..old self, log: @log })
+
     at = start + offset
     if at < @log.size {
       if @log[at].term == entry.term { continue }
@@ -265,21 +334,28 @@ fn Node.follow(edit self, append: Append, edit effects: List<Effect>) -> Body {
 }
 
 fn Node.commit_by_majority(edit self, edit effects: List<Effect>) {
+  claim identical(@view(), (old self).view().applied_to(@machine.position))
+  claim if @role is :leader(_) { raft.commits(@view(), old @machine.position) }
+  claim (old effects).is_prefix_of(effects)
+  claim every at in old effects.size..effects.size {
+    raft.tells_of(@log, @machine.position, effects[at])
+  }
+
   :leader(followers) = @role else return
   held = followers.map((_, follower) => follower.matched) + [@log.size]
-  position = held_by_majority(held)
+  position = held_by_majority(held, @cluster_size)
 
   // An entry from an earlier term can still be replaced, even if a majority has it.
   if end_of(@log[..position]).term == @term { @apply_up_to(position, edit effects) }
 }
 
 // The last position that a majority has, given how far each node's log matches.
-fn held_by_majority(held: [Size]) -> Size {
-  claim result == 0 or 2 * held.count(size => size >= result) > held.size
+fn held_by_majority(held: [Size], cluster_size: Size) -> Size {
+  claim result == 0 or 2 * held.count(size => size >= result) > cluster_size
 
   var best: Size = 0
   for position in held {
-    if position > best and is_majority(held.count(size => size >= position), held.size) {
+    if position > best and is_majority(held.count(size => size >= position), cluster_size) {
       best = position
     }
   }
@@ -291,12 +367,25 @@ fn held_by_majority(held: [Size]) -> Size {
 // still runs, and its client has to retry to get the answer.
 fn Node.apply_up_to(edit self, position: Size, edit effects: List<Effect>) {
   require position <= @log.size
+  claim identical(@view(), (old self).view().applied_to(max(old @machine.position, position)))
+  claim (old effects).is_prefix_of(effects)
+  claim every at in old effects.size..effects.size {
+    raft.tells_of(@log, @machine.position, effects[at])
+  }
 
   for at in @machine.position..position {
+    invariant @machine.position == at
+    invariant identical(@view(), (old self).view().applied_to(@machine.position))
+    invariant (old effects).is_prefix_of(effects)
+    invariant every told in old effects.size..effects.size {
+      raft.tells_of(@log, position, effects[told])
+    }
+
     entry = @log[at]
     applied = @machine.apply(entry.stamp, entry.command)
     effects.push(:applied(at + 1, entry, applied))
     if @is_leader() and entry.term == @term and entry.client is some(client) {
+      prove raft.answers(@log[..at + 1], client, applied.outcome)
       effects.push(:reply(client, :done(applied.outcome)))
     }
   }

@@ -1,8 +1,6 @@
 import ./machine { RequestId }
 import ./receipts { Receipt }
 
-data Letter { from: NodeId, to: NodeId, message: Message }
-
 // Some nodes, and the messages between them, which a test delivers by hand.
 type Bench {
   nodes: List<Node>,
