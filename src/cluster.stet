@@ -6,6 +6,8 @@ import ./edits { Edit }
 import ./machine { Applied, Command, RequestId, Verdict }
 import ./network { Fault, Network, Packet }
 import ./node { ClientId, Entry, Message, Node, NodeId, Reply }
+import ./raft { Letter }
+import ./replicas { Action, Replicas }
 
 const time_step = 1ms
 
@@ -46,26 +48,38 @@ type Payload = peer(Message) | command(Command) | reply(Reply)
 
 pub type Cluster {
   pub readonly now: Duration = 0s,
-  pub readonly nodes: List<Node>,
+  replicas: Replicas,
   clients: List<Client>,
   network: Network<Payload>,
   down: Set<NodeId> = Set(),
   clock_errors: List<Duration>,
   events: List<Event> = [],
 }
+  // The proof that replicas agree needs just this of the network: it forges nothing.
+  claim every packet in @network.packets() { is_genuine(packet, @replicas) }
+
+spec fn is_genuine(packet: Packet<Payload>, replicas: Replicas) -> Bool {
+  if packet.from is :node(from) and packet.to is :node(to) and packet.payload is :peer(message) {
+    replicas.is_genuine(Letter { from, to, message })
+  } else {
+    true
+  }
+}
 
 pub fn Cluster.new(setup: Setup) -> Cluster {
   Cluster {
-    nodes: List.filled_by(setup.nodes, id => Node(id, setup.nodes, random.stream(setup.seed, id))),
+    replicas: Replicas(setup.nodes, setup.seed),
     clients: List.filled(setup.clients, Client(setup.nodes, setup.window, setup.session_timeout)),
     network: Network(random.new(setup.seed)),
     clock_errors: List.filled(setup.nodes, 0s),
   }
 }
 
+pub fn Cluster.nodes(self) -> [Node] { @replicas.nodes }
+
 // The running leader with the latest term. An earlier one may not know yet that it was replaced.
 pub fn Cluster.leader(self) -> NodeId? {
-  leaders = @nodes.filter_map(node => {
+  leaders = @replicas.nodes.filter_map(node => {
     if node.is_leader() and not @down.has(node.id) { (node.term, node.id) } else { none }
   })
 
@@ -82,7 +96,7 @@ pub fn Cluster.play<E>(edit self, step: Step, observe: fn(Duration, Event) fails
       end = @now + duration
       while @now < end { @advance(observe) }
     }
-    :elect(id) => @run_node(id, (edit node, edit effects) => node.stand_for_election(edit effects))
+    :elect(id) => @run_node(id, :stand)
     :crash(id) => @down.add(id)
     :restart(id) => @restart(id)
     :shift_clock(id, shift) => @clock_errors[id] += shift
@@ -96,7 +110,7 @@ pub fn Cluster.play<E>(edit self, step: Step, observe: fn(Duration, Event) fails
 
 fn Cluster.restart(edit self, id: NodeId) {
   @down.swap_remove(id)
-  @nodes[id].restart()
+  @run_node(id, :restart)
 }
 
 fn Cluster.settle<E>(edit self, observe: fn(Duration, Event) fails E) {
@@ -123,19 +137,17 @@ fn Cluster.is_settled(self) -> Bool {
     return false
   }
 
-  leader = @nodes[@leader() else return false]
+  leader = @replicas.nodes[@leader() else return false]
   leader.log.last()?.term == leader.term
-    and @nodes.all(node => node.term == leader.term and node.machine.position == leader.log.size)
+    and @replicas.nodes.all(
+      node => node.term == leader.term and node.machine.position == leader.log.size
+    )
 }
 
 fn Cluster.advance<E>(edit self, observe: fn(Duration, Event) fails E) {
   @now += time_step
   while @network.receive(@now) is some(packet) { @deliver(packet) }
-  for id in 0..@nodes.size {
-    clock = @clock(id)
-    @run_node(id, (edit node, edit effects) => node.tick(time_step, clock, edit effects))
-  }
-
+  for id in 0..@replicas.nodes.size { @run_node(id, :tick(time_step, @clock(id))) }
   for id in 0..@clients.size {
     @run_client(id, (edit client, edit effects) => client.tick(time_step, edit effects))
   }
@@ -149,14 +161,13 @@ fn Cluster.flush<E>(edit self, observe: fn(Duration, Event) fails E) {
 
 fn Cluster.clock(self, id: NodeId) -> Moment { Moment.epoch() + @now + @clock_errors[id] }
 
-fn Cluster.deliver(edit self, packet: Packet<Payload>) {
-  match (packet.from, packet.to, packet.payload) {
-    (:node(from), :node(to), :peer(message)) =>
-      @run_node(to, (edit node, edit effects) => node.receive(from, message, edit effects))
-    (:client(from), :node(to), :command(command)) => {
-      clock = @clock(to)
-      @run_node(to, (edit node, edit effects) => node.submit(from, command, clock, edit effects))
-    }
+fn Cluster.deliver(edit self, take packet: Packet<Payload>) {
+  proved require is_genuine(packet, @replicas)
+
+  match (packet.from, packet.to, take packet.payload) {
+    (:node(from), :node(to), :peer(message)) => @run_node(to, :receive(from, message))
+    (:client(from), :node(to), :command(command)) =>
+      @run_node(to, :submit(from, command, @clock(to)))
     (:node(from), :client(to), :reply(reply)) =>
       @run_client(to, (edit client, edit effects) => client.receive(from, reply, edit effects))
     else => panic("a message went to the wrong kind of party")
@@ -164,10 +175,11 @@ fn Cluster.deliver(edit self, packet: Packet<Payload>) {
 }
 
 // Has a node act, unless it's down, and carries out the effects.
-fn Cluster.run_node(edit self, id: NodeId, act: fn(edit Node, edit List<node.Effect>)) {
+fn Cluster.run_node(edit self, id: NodeId, take action: Action) {
+  proved require if replicas.letter_in(action, id) is some(letter) { @replicas.is_genuine(letter) }
+
   if @down.has(id) { return }
-  var effects = List<node.Effect>()
-  act(edit @nodes[id], edit effects)
+  effects = @replicas.act(id, action)
   for effect in take effects {
     match take effect {
       :send(to, message) => @network.send(@now, :node(id), :node(to), :peer(message))

@@ -15,8 +15,8 @@ fn run(steps: [Step]) -> (List<Verdict>, List<Text>) {
     })
   }
 
-  items = cluster.nodes[0].machine.items
-  expect cluster.nodes.all(node => node.machine.items == items)
+  items = cluster.nodes()[0].machine.items
+  expect cluster.nodes().all(node => node.machine.items == items)
   (verdicts, items)
 }
 

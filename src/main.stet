@@ -60,5 +60,5 @@ fn simulate_and_print(plan: Script, is_quiet: Bool, add: fn([u8]) fails io.Error
   })
 
   if not is_quiet { add("\n") }
-  add(summary.text(finished.audit, finished.cluster.nodes[0].machine, plan.client_names))
+  add(summary.text(finished.audit, finished.cluster.nodes()[0].machine, plan.client_names))
 }

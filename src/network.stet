@@ -38,6 +38,13 @@ pub type Network<T> {
 
 pub fn Network.new<T>(take rng: random.Rng) -> Network<T> { Network { rng } }
 
+// What's on its way.
+pub spec fn Network.packets(self) -> [Packet<T>] { @in_flight.items() }
+
+pub spec fn Network.carries(self, packet: Packet<T>) -> Bool {
+  any each in @packets() { identical(each, packet) }
+}
+
 pub fn Network.inject(edit self, fault: Fault) {
   match fault {
     :isolate(party) => @cuts.isolated.add(party)
@@ -53,6 +60,12 @@ pub fn Network.inject(edit self, fault: Fault) {
 pub fn Network.heal(edit self) { @cuts = Cuts {} }
 
 pub fn Network.send<T: Copy>(edit self, now: Duration, from: Party, to: Party, take payload: T) {
+  // A message may be lost or repeated, but never changed or readdressed.
+  claim every packet in @packets() {
+    (old self).carries(packet)
+      or packet.from == from and packet.to == to and identical(packet.payload, payload)
+  }
+
   if @cuts.block(from, to) or @rng.below(100) < @loss { return }
   arrival = now + 1ms * @rng.between(1, max_latency_ms) + (@cuts.delays.get(from) else 0s)
   if @rng.below(100) < @repeat {
@@ -65,6 +78,9 @@ pub fn Network.send<T: Copy>(edit self, now: Duration, from: Party, to: Party, t
 
 // The next message that has arrived by now, if there is one.
 pub fn Network.receive(edit self, now: Duration) -> Packet<T>? {
+  claim if result is some(packet) { (old self).carries(packet) }
+  claim every packet in @packets() { (old self).carries(packet) }
+
   while @in_flight.peek() is some(next) and next.arrival <= now {
     packet = try @in_flight.pop((a, b) => a.arrival < b.arrival)
     if not @cuts.block(packet.from, packet.to) { return packet }

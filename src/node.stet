@@ -93,6 +93,7 @@ pub spec fn Node.view(self) -> View {
 
 pub fn Node.new(id: NodeId, cluster_size: Size, take rng: random.Rng) -> Node {
   require id < cluster_size
+  claim identical(result.view(), View { id, cluster_size })
 
   var node = Node { id, cluster_size, rng }
   node.reset_election_timer()

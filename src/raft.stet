@@ -8,11 +8,11 @@ import ./replay { replay }
 pub data View {
   id: NodeId,
   cluster_size: Size,
-  term: Int,
-  voted_for: NodeId?,
-  role: Role,
-  log: List<Entry>,
-  applied: Size,
+  term: Int = 0,
+  voted_for: NodeId? = none,
+  role: Role = :follower(none),
+  log: List<Entry> = [],
+  applied: Size = 0,
 }
 
 pub data Letter { from: NodeId, to: NodeId, message: Message }

@@ -17,6 +17,6 @@ pub fn run<E>(script: Script, watch: fn(Duration, Event, Audit) fails E) -> Fini
     })
   }
 
-  audit.check_settled(cluster.nodes)
+  audit.check_settled(cluster.nodes())
   Finished { cluster, audit }
 }

@@ -89,7 +89,7 @@ test "every verdict and expiry matches a model that forgets nothing" (
     if entry.command is :open(_) { live.push(index + 1) }
   }
 
-  for node in finished.cluster.nodes {
+  for node in finished.cluster.nodes() {
     expect node.machine.items == model.items and node.machine.sessions.keys().sorted() == live
   }
 }
@@ -107,7 +107,7 @@ test "an item that was added is there once, and one that was refused at most onc
   }
 
   finished = run_quietly(script)
-  items = finished.cluster.nodes[0].machine.items
+  items = finished.cluster.nodes()[0].machine.items
   expect Set.of(items).size == items.size and finished.audit.requests.size == 40
   for _, record in finished.audit.requests {
     match record.received {
@@ -141,7 +141,7 @@ test "with a long timeout, every request runs, and a session keeps at most a win
 test "once the clients go quiet, every replica ends with an empty table" (seed: Int) {
   var script = Chaos { seed }.script()
   script.steps += [:settle, :wait(2500ms)]
-  expect run_quietly(script).cluster.nodes.all(node => node.machine.sessions.is_empty())
+  expect run_quietly(script).cluster.nodes().all(node => node.machine.sessions.is_empty())
 }
 
 // The tests above would show little if the made-up runs never reached the hard cases.
