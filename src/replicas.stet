@@ -3,9 +3,10 @@
 // arrive late, again or never. The proof is in safety/.
 import random
 import ./machine { Command }
-import ./node { ClientId, Effect, Message, Node, NodeId }
+import ./node { ClientId, Effect, LogEnd, Message, Node, NodeId }
 import ./raft { Letter }
 import ./safety/elections { Elections, Step }
+import ./safety/logs { Logs, agree }
 
 pub type Action =
   | stand
@@ -14,7 +15,7 @@ pub type Action =
   | submit(ClientId, Command, Moment)
   | receive(NodeId, Message)
 
-pub type Replicas { pub readonly nodes: List<Node>, past: ProofOnly<Elections> }
+pub type Replicas { pub readonly nodes: List<Node>, past: ProofOnly<Logs> }
   claim @past.is_sound()
   claim every id, node in @nodes { node.id == id and @past.fits(node.view()) }
 
@@ -31,11 +32,11 @@ pub type Replicas { pub readonly nodes: List<Node>, past: ProofOnly<Elections> }
 pub fn Replicas.new(size: Size, seed: Int) -> Replicas {
   Replicas {
     nodes: List.filled_by(size, id => Node(id, size, random.stream(seed, id))),
-    past: proof_only(Elections { terms: range_list(0, size).map(_ => 0) }),
+    past: proof_only(Logs { elections: Elections { terms: range_list(0, size).map(_ => 0) } }),
   }
 }
 
-pub spec fn Replicas.leader_of(self, term: Int) -> NodeId? { @past.leaders.get(term) }
+pub spec fn Replicas.leader_of(self, term: Int) -> NodeId? { @past.elections.leaders.get(term) }
 
 // True of every message that a node has ever sent.
 pub spec fn Replicas.is_genuine(self, letter: Letter) -> Bool { @past.backs(letter) }
@@ -53,15 +54,26 @@ pub fn Replicas.act(edit self, id: NodeId, take action: Action) -> List<Effect> 
     if effect is :send(to, message) { @is_genuine(Letter { from: id, to, message }) }
   }
 
+  // A node that accepts an append has just the entries that were sent, in their places.
+  claim every effect in result {
+    if effect is :send(_, answer) and answer.body is :accepted(end) {
+      heard?.message.body is some(:append(append))
+        and end == append.after.position + append.entries.size
+        and end <= @nodes[id].log.size
+        and identical(@nodes[id].log[append.after.position..end], append.entries[..])
+    }
+  }
+
   spec before = @nodes[id].view()
   effects = perform(edit @nodes[id], action)
   spec step = Step { before, after: @nodes[id].view(), heard }
-  proof elections.step_keeps(@past, step)
+  proof logs.step_keeps(@past, step)
+  proof if logs.accepted(step) is some(append) { logs.follower_copies_leader(@past, step, append) }
   prove every effect in effects {
     if effect is :send(to, message) { @past.after(step).backs(Letter { from: id, to, message }) }
   } by {
     if effect is :send(to, message) {
-      elections.sends_are_backed(@past, step, Letter { from: id, to, message })
+      logs.sends_are_backed(@past, step, Letter { from: id, to, message })
     }
   }
 
@@ -88,4 +100,16 @@ fn perform(edit node: Node, take action: Action) -> List<Effect> {
 
 pub spec fn letter_in(action: Action, to: NodeId) -> Letter? {
   if action is :receive(from, message) { Letter { from, to, message } } else { none }
+}
+
+// Two logs that have the same term at a position are the same up to there.
+pub proof fn logs_match(replicas: Replicas, a: NodeId, b: NodeId, slot: LogEnd) {
+  require a < replicas.nodes.size, b < replicas.nodes.size
+
+  spec (one, other) = (replicas.nodes[a], replicas.nodes[b])
+  claim if raft.holds(one.log, slot) and raft.holds(other.log, slot) {
+    agree(one.log, other.log, slot.position)
+  } by {
+    logs.logs_match(replicas.past, one.log, one.term, other.log, other.term, slot.position)
+  }
 }
