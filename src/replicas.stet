@@ -3,10 +3,13 @@
 // arrive late, again or never. The proof is in safety/.
 import random
 import ./machine { Command }
-import ./node { ClientId, Effect, LogEnd, Message, Node, NodeId }
+import ./node { Append, ClientId, Effect, Entry, LogEnd, Message, Node, NodeId }
 import ./raft { Letter }
-import ./safety/elections { Elections, Step }
-import ./safety/logs { Logs, agree }
+import ./replay { replay }
+import ./safety/agreement { Agreement }
+import ./safety/copies
+import ./safety/elections { Step }
+import ./safety/logs { agree }
 
 pub type Action =
   | stand
@@ -15,8 +18,8 @@ pub type Action =
   | submit(ClientId, Command, Moment)
   | receive(NodeId, Message)
 
-pub type Replicas { pub readonly nodes: List<Node>, past: ProofOnly<Logs> }
-  claim @past.is_sound()
+pub type Replicas { pub readonly nodes: List<Node>, past: ProofOnly<Agreement> }
+  claim @past.is_sound() and @past.copies.size() == @nodes.size
   claim every id, node in @nodes { node.id == id and @past.fits(node.view()) }
 
   // A term has one leader, for all time.
@@ -29,14 +32,29 @@ pub type Replicas { pub readonly nodes: List<Node>, past: ProofOnly<Logs> }
     }
   }
 
+  // There's one agreed log, which only grows. Each node has applied some of it, in order, and has
+  // just the list and the sessions which that gives.
+  claim every method { (old self).agreed().is_prefix_of(@agreed()) }
+  claim every node in @nodes {
+    agree(node.log, @agreed(), node.machine.position)
+      and replay(@agreed()[..node.machine.position]) is some(replayed)
+      and identical(replayed.machine, node.machine)
+  }
+
 pub fn Replicas.new(size: Size, seed: Int) -> Replicas {
+  claim result.nodes.size == size and result.agreed().size == 0
+
   Replicas {
     nodes: List.filled_by(size, id => Node(id, size, random.stream(seed, id))),
-    past: proof_only(Logs { elections: Elections { terms: range_list(0, size).map(_ => 0) } }),
+    past: proof_only(Agreement(size)),
   }
 }
 
-pub spec fn Replicas.leader_of(self, term: Int) -> NodeId? { @past.elections.leaders.get(term) }
+pub spec fn Replicas.agreed(self) -> [Entry] { @past.log }
+
+pub spec fn Replicas.leader_of(self, term: Int) -> NodeId? {
+  @past.copies.logs.elections.leaders.get(term)
+}
 
 // True of every message that a node has ever sent.
 pub spec fn Replicas.is_genuine(self, letter: Letter) -> Bool { @past.backs(letter) }
@@ -54,6 +72,13 @@ pub fn Replicas.act(edit self, id: NodeId, take action: Action) -> List<Effect> 
     if effect is :send(to, message) { @is_genuine(Letter { from: id, to, message }) }
   }
 
+  // All that a node says of an entry, to its driver or to a client, is what the agreed log gives.
+  claim every effect in result {
+    if effect is :applied(_, _, _) | :reply(_, :done(_)) {
+      raft.tells_of(@agreed(), @agreed().size, effect)
+    }
+  }
+
   // A node that accepts an append has just the entries that were sent, in their places.
   claim every effect in result {
     if effect is :send(_, answer) and answer.body is :accepted(end) {
@@ -67,13 +92,16 @@ pub fn Replicas.act(edit self, id: NodeId, take action: Action) -> List<Effect> 
   spec before = @nodes[id].view()
   effects = perform(edit @nodes[id], action)
   spec step = Step { before, after: @nodes[id].view(), heard }
-  proof logs.step_keeps(@past, step)
-  proof if logs.accepted(step) is some(append) { logs.follower_copies_leader(@past, step, append) }
+  proof agreement.step_keeps(@past, step)
+  proof if logs.accepted(step) is some(append) {
+    logs.follower_copies_leader(@past.copies.logs, step, append)
+  }
+
   prove every effect in effects {
     if effect is :send(to, message) { @past.after(step).backs(Letter { from: id, to, message }) }
   } by {
     if effect is :send(to, message) {
-      logs.sends_are_backed(@past, step, Letter { from: id, to, message })
+      agreement.sends_are_backed(@past, step, Letter { from: id, to, message })
     }
   }
 
@@ -110,6 +138,56 @@ pub proof fn logs_match(replicas: Replicas, a: NodeId, b: NodeId, slot: LogEnd) 
   claim if raft.holds(one.log, slot) and raft.holds(other.log, slot) {
     agree(one.log, other.log, slot.position)
   } by {
-    logs.logs_match(replicas.past, one.log, one.term, other.log, other.term, slot.position)
+    logs.logs_match(
+      replicas.past.copies.logs, one.log, one.term, other.log, other.term, slot.position,
+    )
+  }
+}
+
+// Two nodes that have applied as much as each other have the same list and the same sessions.
+pub proof fn replicas_are_alike(replicas: Replicas, a: NodeId, b: NodeId) {
+  require a < replicas.nodes.size, b < replicas.nodes.size
+
+  spec (one, other) = (replicas.nodes[a].machine, replicas.nodes[b].machine)
+  claim if one.position == other.position { identical(one, other) }
+}
+
+// More than half of the nodes have all of the agreed log on disk, even if none has it applied.
+pub proof fn a_majority_keeps_the_log(replicas: Replicas) {
+  require replicas.nodes.size > 0
+
+  spec ids = range_list(0, replicas.nodes.size)
+  claim 2 * ids.count(id => replicas.agreed().is_prefix_of(replicas.nodes[id].log)) > ids.size
+
+  past = replicas.past
+  prove every slot: LogEnd {
+    if past.is_sealed_by(past.log.size, slot) {
+      2 * ids.count(id => replicas.agreed().is_prefix_of(replicas.nodes[id].log)) > ids.size
+    }
+  } by {
+    prove every id in ids {
+      if past.copies.has_stored(id, slot) { past.log.is_prefix_of(replicas.nodes[id].log) }
+    } by {
+      copies.holder_has_chosen(past.copies, replicas.nodes[id].view(), slot)
+    }
+  }
+}
+
+// No append that a node would act on contradicts an entry that it has applied, so the panic in
+// `Node.follow` guards against nothing but a forged message.
+pub proof fn no_leader_contradicts(replicas: Replicas, letter: Letter, append: Append) {
+  require letter.to < replicas.nodes.size, replicas.is_genuine(letter)
+  require identical(letter.message.body, :append(append))
+
+  spec node = replicas.nodes[letter.to]
+  claim if letter.message.term >= node.term {
+    every offset, entry in append.entries {
+      at = append.after.position + offset
+      if at < node.machine.position { identical(node.log[at], entry) }
+    }
+  } by {
+    agreement.leaders_have_agreed(
+      replicas.past, node.machine.position, node.term, letter.message.term,
+    )
   }
 }

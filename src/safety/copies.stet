@@ -319,3 +319,71 @@ pub proof fn sends_are_backed(past: Copies, step: Step, letter: Letter) {
   logs.sends_are_backed(past.logs, step, letter)
   if logs.accepted(step) is some(append) { logs.follower_copies_leader(past.logs, step, append) }
 }
+
+// A leader's own count of the copies is never too high.
+pub proof fn commit_is_chosen(past: Copies, leader: View, had_applied: Size) {
+  require past.fits(leader), raft.commits(leader, had_applied), leader.applied != had_applied
+
+  spec slot = LogEnd { term: leader.term, position: leader.applied }
+  claim past.is_chosen(slot)
+
+  if leader.role is :leader(followers) {
+    caught_up = followers.entry_list().filter(entry => entry.value.matched >= leader.applied)
+    prove caught_up.all_distinct(entry => entry.key)
+    prove every entry in caught_up {
+      entry.key < past.size() and entry.key != leader.id and past.has_stored(entry.key, slot)
+    }
+
+    copies_add_up(past, caught_up.map(entry => entry.key) + [leader.id], slot)
+  }
+}
+
+proof fn copies_add_up(past: Copies, ids: [Size], slot: LogEnd) {
+  require ids.all_distinct(id => id), 2 * ids.size > past.size()
+  require every id in ids { id < past.size() and past.has_stored(id, slot) }
+  claim past.is_chosen(slot)
+
+  holders = range_list(0, past.size()).filter(id => past.has_stored(id, slot))
+  prove every id in ids {
+    range_list(0, past.size())[id] == id and holders.has(Int(id))
+  }
+
+  pigeonhole(ids, id => Int(id), holders)
+}
+
+pub proof fn choice_lasts(past: Copies, later: Copies, slot: LogEnd) {
+  require past.leads_to(later), past.is_chosen(slot)
+  claim later.is_chosen(slot)
+
+  prove every id in 0..past.size() {
+    if past.has_stored(id, slot) { later.has_stored(id, slot) }
+  }
+}
+
+pub proof fn leaders_have_chosen(past: Copies, slot: LogEnd, term: Int) {
+  require past.is_sound(), past.is_chosen(slot)
+  require term == slot.term or term > slot.term and past.logs.by_term.has(term)
+  claim past.logs.by_term.has(slot.term)
+  claim agree(past.logs.of(term), past.logs.of(slot.term), slot.position)
+
+  prove past.is_viable(slot) and raft.holds(past.logs.of(slot.term), slot)
+  prove raft.holds(past.logs.of(term), slot)
+
+  logs.logs_match(
+    past.logs,
+    past.logs.of(term),
+    term,
+    past.logs.of(slot.term),
+    slot.term,
+    slot.position,
+  )
+}
+
+pub proof fn holder_has_chosen(past: Copies, node: View, slot: LogEnd) {
+  require past.is_sound(), past.fits(node), past.is_chosen(slot), past.has_stored(node.id, slot)
+  claim agree(node.log, past.logs.of(slot.term), slot.position)
+
+  prove past.is_viable(slot) and raft.holds(node.log, slot)
+
+  logs.logs_match(past.logs, node.log, node.term, past.logs.of(slot.term), slot.term, slot.position)
+}
