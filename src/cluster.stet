@@ -58,11 +58,18 @@ pub type Cluster {
   // The proof that replicas agree needs just this of the network: it forges nothing.
   claim every packet in @network.packets() { is_genuine(packet, @replicas) }
 
+  // A client hears only the verdict of one of its own entries in the agreed log.
+  claim every event in @events {
+    if event is :received(client, id, verdict) {
+      @replicas.has_answered(client, :decided(id, verdict))
+    }
+  }
+
 spec fn is_genuine(packet: Packet<Payload>, replicas: Replicas) -> Bool {
-  if packet.from is :node(from) and packet.to is :node(to) and packet.payload is :peer(message) {
-    replicas.is_genuine(Letter { from, to, message })
-  } else {
-    true
+  match (packet.from, packet.to, packet.payload) {
+    (:node(from), :node(to), :peer(message)) => replicas.is_genuine(Letter { from, to, message })
+    (_, :client(to), :reply(:done(outcome))) => replicas.has_answered(to, outcome)
+    else => true
   }
 }
 

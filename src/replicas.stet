@@ -2,7 +2,7 @@
 // the schedule: any node may stand or restart at any time, and any message that was ever sent may
 // arrive late, again or never. The proof is in safety/.
 import random
-import ./machine { Command }
+import ./machine { Command, Outcome }
 import ./node { Append, ClientId, Effect, Entry, LogEnd, Message, Node, NodeId }
 import ./raft { Letter }
 import ./replay { replay }
@@ -59,6 +59,11 @@ pub spec fn Replicas.leader_of(self, term: Int) -> NodeId? {
 // True of every message that a node has ever sent.
 pub spec fn Replicas.is_genuine(self, letter: Letter) -> Bool { @past.backs(letter) }
 
+// Whether the agreed log has an entry from this client that had this outcome.
+pub spec fn Replicas.has_answered(self, client: ClientId, outcome: Outcome) -> Bool {
+  raft.tells_of(@agreed(), @agreed().size, :reply(client, :done(outcome)))
+}
+
 // Has one node act, and returns what it asks its driver to do.
 pub fn Replicas.act(edit self, id: NodeId, take action: Action) -> List<Effect> {
   require id < @nodes.size
@@ -66,6 +71,10 @@ pub fn Replicas.act(edit self, id: NodeId, take action: Action) -> List<Effect> 
   proved require if heard is some(letter) { @is_genuine(letter) }
   claim every letter: Letter {
     if (old self).is_genuine(letter) { @is_genuine(letter) }
+  }
+
+  claim every client: ClientId, outcome: Outcome {
+    if (old self).has_answered(client, outcome) { @has_answered(client, outcome) }
   }
 
   claim every effect in result {
