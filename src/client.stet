@@ -124,7 +124,7 @@ pub fn Client.tick(edit self, elapsed: Duration, edit effects: List<Effect>) {
 pub fn Client.receive(edit self, from: NodeId, reply: Reply, edit effects: List<Effect>) {
   // It stops waiting for a request just when it passes on a verdict for that request's own id.
   claim if reply is :done(:decided(id, verdict)) and (old self).awaits(id) {
-    effects == old effects + [:received(id, verdict)] and every number: Int {
+    identical(effects, old effects + [:received(id, verdict)]) and every number: Int {
       @pending.has(number) == ((old @pending).has(number) and number != id.number)
     }
   } else {

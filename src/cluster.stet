@@ -58,6 +58,9 @@ pub type Cluster {
   // The proof that replicas agree needs just this of the network: it forges nothing.
   claim every packet in @network.packets() { is_genuine(packet, @replicas) }
 
+  // No step of a script, not even a crash of every node, takes anything from the agreed log.
+  claim every method { (old @replicas).agreed().is_prefix_of(@replicas.agreed()) }
+
   // A client hears only the verdict of one of its own entries in the agreed log.
   claim every event in @events {
     if event is :received(client, id, verdict) {
@@ -156,7 +159,9 @@ fn Cluster.advance<E>(edit self, observe: fn(Duration, Event) fails E) {
   while @network.receive(@now) is some(packet) { @deliver(packet) }
   for id in 0..@replicas.nodes.size { @run_node(id, :tick(time_step, @clock(id))) }
   for id in 0..@clients.size {
-    @run_client(id, (edit client, edit effects) => client.tick(time_step, edit effects))
+    var effects = List<client.Effect>()
+    @clients[id].tick(time_step, edit effects)
+    @carry_out(id, effects)
   }
 
   @flush(observe)
@@ -175,8 +180,11 @@ fn Cluster.deliver(edit self, take packet: Packet<Payload>) {
     (:node(from), :node(to), :peer(message)) => @run_node(to, :receive(from, message))
     (:client(from), :node(to), :command(command)) =>
       @run_node(to, :submit(from, command, @clock(to)))
-    (:node(from), :client(to), :reply(reply)) =>
-      @run_client(to, (edit client, edit effects) => client.receive(from, reply, edit effects))
+    (:node(from), :client(to), :reply(reply)) => {
+      var effects = List<client.Effect>()
+      @clients[to].receive(from, reply, edit effects)
+      @carry_out(to, effects)
+    }
     else => panic("a message went to the wrong kind of party")
   }
 }
@@ -197,9 +205,13 @@ fn Cluster.run_node(edit self, id: NodeId, take action: Action) {
   }
 }
 
-fn Cluster.run_client(edit self, id: ClientId, act: fn(edit Client, edit List<client.Effect>)) {
-  var effects = List<client.Effect>()
-  act(edit @clients[id], edit effects)
+fn Cluster.carry_out(edit self, id: ClientId, take effects: List<client.Effect>) {
+  proved require every effect in effects {
+    if effect is :received(request, verdict) {
+      @replicas.has_answered(id, :decided(request, verdict))
+    }
+  }
+
   for effect in take effects {
     match take effect {
       :send(to, command) => {

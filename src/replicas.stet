@@ -2,10 +2,10 @@
 // the schedule: any node may stand or restart at any time, and any message that was ever sent may
 // arrive late, again or never. The proof is in safety/.
 import random
-import ./machine { Command, Outcome }
+import ./machine { Command, Outcome, RequestId, Verdict }
 import ./node { Append, ClientId, Effect, Entry, LogEnd, Message, Node, NodeId }
 import ./raft { Letter }
-import ./replay { replay }
+import ./replay as replays { answer_in, replay, verdict_at }
 import ./safety/agreement { Agreement }
 import ./safety/copies
 import ./safety/elections { Step }
@@ -61,6 +61,7 @@ pub spec fn Replicas.is_genuine(self, letter: Letter) -> Bool { @past.backs(lett
 
 // Whether the agreed log has an entry from this client that had this outcome.
 pub spec fn Replicas.has_answered(self, client: ClientId, outcome: Outcome) -> Bool {
+  opaque
   raft.tells_of(@agreed(), @agreed().size, :reply(client, :done(outcome)))
 }
 
@@ -159,6 +160,34 @@ pub proof fn replicas_are_alike(replicas: Replicas, a: NodeId, b: NodeId) {
 
   spec (one, other) = (replicas.nodes[a].machine, replicas.nodes[b].machine)
   claim if one.position == other.position { identical(one, other) }
+}
+
+// Whichever leaders give them, and however far apart, two answers to one request are the same.
+pub proof fn answers_never_differ(
+  replicas: Replicas,
+  client: ClientId,
+  id: RequestId,
+  one: Verdict,
+  other: Verdict,
+) {
+  require replicas.has_answered(client, :decided(id, one)),
+    replicas.has_answered(client, :decided(id, other))
+  claim one is :refused(_) or other is :refused(_) or answer_in(one) == answer_in(other)
+
+  log = replicas.agreed()
+  prove every a in 1..=log.size {
+    every b in 1..=log.size {
+      if raft.answers(log[..a], client, :decided(id, one))
+          and raft.answers(log[..b], client, :decided(id, other)) {
+        one is :refused(_) or other is :refused(_) or answer_in(one) == answer_in(other)
+      }
+    }
+  } by {
+    prove verdict_at(log, a, id) == one and verdict_at(log, b, id) == other
+    if a != b {
+      replays.only_the_first_copy_runs(log, min(a, b), max(a, b), id)
+    }
+  }
 }
 
 // More than half of the nodes have all of the agreed log on disk, even if none has it applied.
