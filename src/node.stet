@@ -71,9 +71,13 @@ pub type Node {
       or @term == old @term and (old @voted_for is none or @voted_for == old @voted_for)
   }
 
-  // No entry that a node has applied is ever replaced. `follow` checks this on every append.
+  // No entry that a node has applied is ever replaced. Whatever it's sent, `follow` checks this,
+  // and replicas.stet proves that a real leader's append always passes.
   claim @machine.position <= @log.size
   claim every method { (old @log)[..old @machine.position].is_prefix_of(@log) }
+
+  // Only a crash makes it apply an entry again.
+  claim every method except [restart] { @machine.position >= old @machine.position }
 
   // Its list and its sessions are just what its own log gives, up to there.
   claim replay(@log[..@machine.position]) is some(replayed)
@@ -119,6 +123,10 @@ pub fn Node.tick(edit self, elapsed: Duration, clock: Moment, edit effects: List
     raft.may_do((old self).view(), @view(), none, effects[at])
   }
 
+  claim every at in old @log.size..@log.size {
+    @log[at].command is :tick and @log[at].client is none
+  }
+
   if @is_leader() {
     stamp = @stamp(clock)
     if @needs_tick(stamp) { @append(:tick, none, stamp, edit effects) }
@@ -141,6 +149,16 @@ pub fn Node.submit(
   claim raft.is_step((old self).view(), @view(), none)
   claim every at in old effects.size..effects.size {
     raft.may_do((old self).view(), @view(), none, effects[at])
+  }
+
+  // A leader logs the command just as it came, once, and no other node logs it.
+  claim if old @role is :leader(_) {
+    @log.size == old @log.size + 1
+      and @log.last() is some(entry)
+      and identical(entry.command, command)
+      and entry.client == client
+  } else {
+    identical(@log, old @log)
   }
 
   match @role {
