@@ -69,6 +69,7 @@ test "each broken rule is caught" {
   expiry = ticked(3, 10s, expired: [1])
   expect broken_by([:elected(0, 1), :elected(1, 1)]) == :one_leader
   expect broken_by([expiry, ticked(3, 10s, node: 1)]) == :same_log
+  expect broken_by([ticked(4)]) == :same_log
   expect broken_by([decided(3, ran)]) == :at_most_once
   expect broken_by([decided(3, :replayed(:added(1)))]) == :same_answer
   expect broken_by([expiry, decided(4, :replayed(:added(0)))]) == :stays_expired
@@ -111,6 +112,15 @@ test "an edit that moves to a new session or number, or a number that's reused, 
   expect broken_by([sent(0, RequestId { ..id, number: 2 }, "milk")]) == :one_id
   expect broken_by([:step(:enqueue(0, :append("tea"))), sent(0, id, "tea")]) == :one_id
   expect broken_by([reopened, sent(0, id, "milk")]) is none
+}
+
+test "a request that no client was given, or that none sent, is caught" {
+  opened = logged(3, Entry { ..entry(:open(10s)), client: 1 }, :opened(3))
+  expect broken_by([opened, sent(1, RequestId { ..id, session: 3 }, "milk")]) == :one_id
+
+  unsent = RequestId { ..id, number: 2 }
+  forged = logged(3, entry(:request(unsent, :append("tea"), no_receipt())), :decided(unsent, ran))
+  expect broken_by([forged]) == :true_entry
 }
 
 test "an entry that changes a request's edit, id or client is caught" {

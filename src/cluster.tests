@@ -57,3 +57,10 @@ test "the list and the sessions survive a crash of every node" {
   ]
   expect run(steps) == ([:replayed(:removed("milk"))], [])
 }
+
+// The tests that every request gets a verdict rely on `settle` to notice when none can.
+test "a cluster that can never have a leader is called stuck after a minute" {
+  var cluster = Cluster(Setup { clients: 0 })
+  cluster.replicas = Replicas(0, 1)
+  expect cluster.play(:settle, (_, _) => {}) fails Stuck { at: 60s }
+}
