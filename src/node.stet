@@ -335,7 +335,6 @@ fn Node.follow(edit self, append: Append, edit effects: List<Effect>) -> Body {
   // An append may be late or repeated, so only a real conflict removes entries.
   for offset, entry in append.entries {
     invariant raft.takes_entries(old @log, @log, start, append.entries[..offset])
-    invariant identical(self, Node { ..old self, log: @log })
 
     at = start + offset
     if at < @log.size {
@@ -395,7 +394,6 @@ fn Node.apply_up_to(edit self, position: Size, edit effects: List<Effect>) {
   for at in @machine.position..position {
     invariant @machine.position == at
     invariant identical(@view(), (old self).view().applied_to(@machine.position))
-    invariant (old effects).is_prefix_of(effects)
     invariant every told in old effects.size..effects.size {
       raft.tells_of(@log, position, effects[told])
     }

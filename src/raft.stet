@@ -1,5 +1,7 @@
 // What one node may do in one step, as far as safety goes. Each of Node's public methods claims to
-// keep these rules. They say nothing about timers, or about when a node has to act.
+// keep these rules, and safety/ proves that nodes which keep them agree. They say nothing about
+// timers. Keep them apart from the code in node.stet, however alike they look, or one slip would
+// change both.
 import ./machine { Outcome }
 import ./node { Append, ClientId, Effect, Entry, Follower, LogEnd, Message, NodeId, Role }
 import ./replay { replay }

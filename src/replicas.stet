@@ -183,7 +183,6 @@ pub proof fn answers_never_differ(
       }
     }
   } by {
-    prove verdict_at(log, a, id) == one and verdict_at(log, b, id) == other
     if a != b {
       replays.only_the_first_copy_runs(log, min(a, b), max(a, b), id)
     }

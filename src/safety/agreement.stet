@@ -115,6 +115,8 @@ proof fn leader_extends_agreement(past: Agreement, step: Step) {
   between = Agreement { ..past, copies: next.copies }
   cover_lasts(past, between, past.log.size, past.term)
   chosen_slot_agrees(between, slot)
+
+  // The slot that the leader has just committed is the one that `covers` asks for.
   prove next.is_sealed_by(node.applied, slot)
 }
 
@@ -127,7 +129,6 @@ proof fn chosen_slot_agrees(past: Agreement, slot: LogEnd) {
   if past.term <= slot.term {
     leaders_have_agreed(past, past.log.size, past.term, slot.term)
   } else if past.log.size > 0 {
-    leaders_have_agreed(past, past.log.size, past.term, past.term)
     copies.leaders_have_chosen(past.copies, slot, past.term)
   }
 }
@@ -142,9 +143,6 @@ proof fn node_stays_within_agreement(past: Agreement, step: Step) {
     logs.follower_copies_leader(past.copies.logs, step, append)
     leaders_have_agreed(past, step.before.applied, step.before.term, node.term)
     leaders_have_agreed(past, append.committed, node.term, node.term)
-    if node.applied > step.before.applied {
-      covers_less(past, append.committed, node.term, node.applied, node.term)
-    }
   }
 
   if node.applied <= step.before.applied {
@@ -172,10 +170,6 @@ pub proof fn leaders_have_agreed(past: Agreement, count: Int, by_term: Int, term
 proof fn covers_less(past: Agreement, count: Int, term: Int, fewer: Int, later_term: Int) {
   require past.covers(count, term), 0 <= fewer <= count, term <= later_term
   claim past.covers(fewer, later_term)
-
-  prove every slot: LogEnd {
-    if past.is_sealed_by(count, slot) { past.is_sealed_by(fewer, slot) }
-  }
 }
 
 proof fn cover_lasts(past: Agreement, later: Agreement, count: Int, term: Int) {

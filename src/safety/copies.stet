@@ -157,17 +157,6 @@ proof fn step_moves_on(past: Copies, step: Step) {
   prove past.leads_to(next)
   prove every slot: LogEnd {
     if next.is_viable(slot) { past.is_viable(slot) }
-  } by {
-    was_viable(past, next, slot)
-  }
-}
-
-proof fn was_viable(past: Copies, later: Copies, slot: LogEnd) {
-  require past.is_sound(), past.leads_to(later), later.is_viable(slot)
-  claim past.is_viable(slot)
-
-  prove every id in 0..past.size() {
-    if later.may_store(id, slot) { past.may_store(id, slot) }
   }
 }
 
@@ -187,7 +176,6 @@ proof fn node_keeps_slots(past: Copies, step: Step) {
   }
 }
 
-// An append can't remove a viable slot, since the leader that sent it has that slot too.
 proof fn slot_survives(past: Copies, step: Step, slot: LogEnd) {
   require past.allows(step), past.has_stored(step.before.id, slot), past.is_viable(slot)
   claim raft.holds(step.after.log, slot)
@@ -196,7 +184,8 @@ proof fn slot_survives(past: Copies, step: Step, slot: LogEnd) {
 
   if logs.accepted(step) is some(append) {
     leaders = past.logs.of(step.after.term)
-    logs.follower_copies_leader(past.logs, step, append)
+
+    // An append can't remove a viable slot, since the leader that sent it has that slot too.
     prove slot.term <= step.after.term and raft.holds(leaders, slot)
     logs.logs_match(
       past.logs, step.before.log, step.before.term, leaders, step.after.term, slot.position,
@@ -237,17 +226,12 @@ proof fn leaders_still_hold(past: Copies, step: Step) {
   claim next.leaders_hold_slots()
 
   step_moves_on(past, step)
-  logs.step_keeps(past.logs, step)
   prove every term: Int, slot: LogEnd {
     if next.logs.by_term.has(term) and slot.term < term and next.is_viable(slot) {
       raft.holds(next.logs.of(term), slot)
     }
   } by {
-    if past.logs.by_term.has(term) {
-      prove raft.holds(past.logs.of(term), slot)
-    } else {
-      winner_holds_slot(past, step, slot)
-    }
+    if not past.logs.by_term.has(term) { winner_holds_slot(past, step, slot) }
   }
 }
 
@@ -265,7 +249,6 @@ proof fn winner_holds_slot(past: Copies, step: Step, slot: LogEnd) {
   elections.step_keeps(past.logs.elections, step)
   voter_guards_slot(next, step.after.id, step.after.term, slot)
   prove identical(step.after.log, step.before.log)
-  prove raft.holds(past.logs.of(slot.term), slot)
   newer_log_holds_slot(past, step.before.log, step.before.term, slot)
 }
 
@@ -290,12 +273,9 @@ proof fn newer_log_holds_slot(past: Copies, log: [Entry], term: Int, slot: LogEn
   require raft.holds(past.logs.of(slot.term), slot), raft.is_as_new(raft.log_end(log), slot)
   claim raft.holds(log, slot)
 
-  prove past.logs.by_term.has(slot.term) and slot.term >= 0
-
   last_term = raft.log_end(log).term
   leaders = past.logs.of(last_term)
   prove log.size > 0 and agree(log, leaders, log.size)
-  prove raft.holds(leaders, slot)
   if slot.position > log.size {
     terms_rise(past.logs, leaders, last_term, log.size, slot.position)
   }
@@ -305,10 +285,6 @@ proof fn newer_log_holds_slot(past: Copies, log: [Entry], term: Int, slot: LogEn
 proof fn terms_rise(past: Logs, log: [Entry], term: Int, earlier: Int, later: Int) {
   require past.is_sound(), past.wrote(log, term), 1 <= earlier <= later <= log.size
   claim log[earlier - 1].term <= log[later - 1].term
-
-  leaders = past.of(log[later - 1].term)
-  prove agree(log, leaders, later) and past.wrote(leaders, log[later - 1].term)
-  prove identical(leaders[earlier - 1], log[earlier - 1])
 }
 
 pub proof fn sends_are_backed(past: Copies, step: Step, letter: Letter) {
@@ -317,7 +293,6 @@ pub proof fn sends_are_backed(past: Copies, step: Step, letter: Letter) {
   claim past.after(step).backs(letter)
 
   logs.sends_are_backed(past.logs, step, letter)
-  if logs.accepted(step) is some(append) { logs.follower_copies_leader(past.logs, step, append) }
 }
 
 // A leader's own count of the copies is never too high.
@@ -329,10 +304,6 @@ pub proof fn commit_is_chosen(past: Copies, leader: View, had_applied: Size) {
 
   if leader.role is :leader(followers) {
     caught_up = followers.entry_list().filter(entry => entry.value.matched >= leader.applied)
-    prove caught_up.all_distinct(entry => entry.key)
-    prove every entry in caught_up {
-      entry.key < past.size() and entry.key != leader.id and past.has_stored(entry.key, slot)
-    }
 
     copies_add_up(past, caught_up.map(entry => entry.key) + [leader.id], slot)
   }
@@ -365,18 +336,6 @@ pub proof fn leaders_have_chosen(past: Copies, slot: LogEnd, term: Int) {
   require term == slot.term or term > slot.term and past.logs.by_term.has(term)
   claim past.logs.by_term.has(slot.term)
   claim agree(past.logs.of(term), past.logs.of(slot.term), slot.position)
-
-  prove past.is_viable(slot) and raft.holds(past.logs.of(slot.term), slot)
-  prove raft.holds(past.logs.of(term), slot)
-
-  logs.logs_match(
-    past.logs,
-    past.logs.of(term),
-    term,
-    past.logs.of(slot.term),
-    slot.term,
-    slot.position,
-  )
 }
 
 pub proof fn holder_has_chosen(past: Copies, node: View, slot: LogEnd) {

@@ -180,11 +180,11 @@ proof fn a_win_lasts(past: Elections, later: Elections, candidate: NodeId, term:
   claim later.has_won(candidate, term)
 }
 
-// Two majorities share a voter, and it voted only once.
 proof fn one_winner(past: Elections, a: NodeId, b: NodeId, term: Int) {
   require past.has_won(a, term), past.has_won(b, term)
   claim a == b
 
+  // Two majorities share a voter, and it voted only once.
   counts_overlap(
     range_list(0, past.size()),
     voter => past.has_voted(voter, term, a),

@@ -134,15 +134,12 @@ pub proof fn follower_copies_leader(past: Logs, step: Step, append: Append) {
     step.after.log.size == end_of(append)
   }
 
-  prove raft.follows(step.before.in_term(step.after.term), step.after, append)
-  prove raft.is_cut_from(append, leaders) and past.wrote(leaders, step.after.term)
+  // Wherever the follower kept an entry because its term matched, that was the leader's entry.
   prove every at in 0..min(step.before.log.size, leaders.size) {
     if step.before.log[at].term == leaders[at].term { agree(step.before.log, leaders, at + 1) }
   } by {
     logs_match(past, step.before.log, step.before.term, leaders, step.after.term, at + 1)
   }
-
-  prove agree(step.before.log, leaders, append.after.position)
 }
 
 pub proof fn logs_match(
