@@ -16,6 +16,8 @@
    whole timeout, by the log's timestamps.
 5. Once my session has expired, its requests are refused, and are never run as new.
 6. An edit that I was told about is never lost: every replica applies the same log in the same order.
+7. Each of my edits is sent under one id of its own, in a session that I opened, and its verdict goes
+   to nobody else.
 
 ## Other rules
 - A session's id is the log position that opened it. A repeated open makes a spare session, which is

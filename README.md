@@ -66,32 +66,54 @@ Logs are never compacted, so memory grows with the run, and a restart takes long
 
 ## What's proved, and what's only tested
 
-**Proved,** of one replica's list and session table, for any log whatever (src/machine.stet and
-src/promises.stet):
+**Proved of the log,** for a cluster of any size, whatever the crashes, clocks and timers, and however
+its messages are lost, repeated or delayed (src/replicas.stet and src/cluster.stet):
+- A term has at most one leader.
+- All replicas apply one agreed log, in order. It only grows, and a majority always has all of it.
+- A replica's list and session table are just what that log gives, up to the position that it has
+  applied, even after a restart. So replicas at the same position are alike, and all expire a session
+  at the same position.
+- A client hears only the verdict of one of its own entries in that log. Two answers to one request
+  never differ, whichever leaders gave them.
+- A node sends a vote only to the one candidate that it has recorded for that term, and records one
+  only if that candidate's log is as new as its own. One that accepts an append then has just the
+  entries that were sent. src/raft.stet has all the rules that a node is proved to keep.
+
+**Proved of the list and the session table,** for any log whatever (src/machine.stet,
+src/promises.stet and src/replay.stet):
 - A request changes the list at most once, and nothing else changes it.
 - A replayed answer equals the original.
 - A saved reply is kept until a receipt in the log covers it or its session expires, and is freed then.
+  The replies that an entry reports as freed are just those that its receipt let go.
 - A session expires at the first entry that finds it idle for its whole timeout, by the log's
-  timestamps alone. So replicas that apply the same log expire it at the same position.
+  timestamps alone.
 - From then on, its requests are refused and change nothing.
 - A request is refused only if its session is gone or a receipt covers it.
 
-It's also proved that a node's term never goes back, that its recorded vote never changes within a
-term, and that the receipt a client builds never covers a request that it's waiting for or has yet to
-number.
+**Proved of a client,** whatever it's told (src/client.stet):
+- Its nth edit is only ever sent as request number n, and always in the same session.
+- It passes on at most one verdict for a request, and sends that request no more after that.
+- A receipt that it sends covers just the requests whose verdicts it has passed on.
 
-**Checked on every run,** by an audit that watches from outside (src/audit.stet), and not proved:
-that a term has one leader, that all replicas apply the same log with the same results and lose none
-of it, that a client hears only what's in that log, and that no reply is freed before its client
-really has it. The audit also checks again that no request runs twice, that replays match, and that
-expired sessions are refused. A node checks on every append that no entry that it has applied is
-replaced.
+**Where the proofs stop.**
+- They say that nothing wrong happens, and not that anything does. A cluster that never elected a
+  leader or a client that never sent would pass most of them, so progress is only tested.
+- They don't rule out a panic, such as a number that overflows, or running out of memory.
+- A crash keeps a node's term, vote and log whole. There's no real disk to tear a write.
+- The network is proved to forge no message between nodes, and no verdict. That a client's command
+  reaches the leader unchanged, and that two clients never share a session, is left to the audit.
 
-**Only tested:** that elections and replication pass those checks under crashes, partitions, bad
-clocks and lost, late or repeated messages; that every request gets a verdict once the faults end;
-that a client never moves a request to a new session; that a quiet cluster still expires its sessions,
-and keeps at most a window of replies for each; and the scripts, the trace and the summary. Whole runs
-are compared with a plain model that forgets nothing.
+**Checked on every run,** by an audit that watches from outside (src/audit.stet), and not proved: that
+each request in the log is one that its client was given and sent, that a client uses only sessions
+that it opened, that a verdict goes to the client that sent that request, and that no reply is freed
+before its client really has it. The audit also checks again that a term has one leader, that replicas
+apply the same log with the same results, that an edit keeps one id and runs at most once, that
+replays match, that sessions expire neither early nor late, and that their requests are then refused.
+
+**Only tested:** that a leader is elected and every request gets a verdict once the faults end; how a
+leader turns its clock into timestamps; that a quiet cluster still expires its sessions, and keeps at
+most a window of replies for each; and the audit itself, the scripts, the trace and the summary. Whole
+runs are compared with a plain model that forgets nothing.
 
 ## The code
 
@@ -99,6 +121,8 @@ are compared with a plain model that forgets nothing.
 |-|-|
 | edits, receipts, machine | The replicated state: the list and the session table |
 | node, client | The rules that each one follows. They do no input or output |
+| replicas | All the nodes together, and the claims that they agree |
+| raft, replay, promises, safety/ | Only for the proofs: what a node may do, what a log gives, and why that's safe |
 | network, cluster, simulation, audit | The simulated world, and the checks on it |
 | script, chaos | Reading a script, or making one up |
 | main, trace, summary, words | The command and its output |
