@@ -64,3 +64,23 @@ test "a cluster that can never have a leader is called stuck after a minute" {
   cluster.replicas = Replicas(0, 1)
   expect cluster.play(:settle, (_, _) => {}) fails Stuck { at: 60s }
 }
+
+test "a client gets past a deposed leader whose follower still points to it" {
+  var cluster = Cluster(Setup { nodes: 5, clients: 1 }), verdicts = List<Verdict>()
+  steps: List<Step> = [
+    :elect(0),
+    :enqueue(0, :append("milk")),
+    :settle,
+    :fault(:partition([0, 1])),
+    :enqueue(0, :append("tea")),
+    :wait(3s),
+    :settle,
+  ]
+  for step in steps {
+    cluster.play(step, (_, event) => {
+      if event is :received(_, _, verdict) { verdicts.push(verdict) }
+    })
+  }
+
+  expect verdicts == [:executed(:added(0)), :executed(:added(1))]
+}
