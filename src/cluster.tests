@@ -84,3 +84,34 @@ test "a client gets past a deposed leader whose follower still points to it" {
 
   expect verdicts == [:executed(:added(0)), :executed(:added(1))]
 }
+
+type ClusterSize = Int where 3 <= it <= 9
+type SmallWindow = Window where it <= 4
+type Outage = partition | isolation | crash
+
+// The faults are never ended, so the client has to find the majority by itself.
+test "while a majority is in touch, every edit runs, whichever nodes are out" (
+  seed: Int,
+  nodes: ClusterSize,
+  window: SmallWindow,
+  outage: Outage,
+) {
+  var rng = random.new(seed), ids = List.filled_by(nodes, id => NodeId(id))
+  rng.shuffle(edit ids)
+  minority = ids[..rng.between(1, (nodes - 1) / 2)]
+  faults: List<Step> = match outage {
+    :partition => [:fault(:partition(minority))]
+    :isolation => minority.map(id => Step.fault(:isolate(:node(id))))
+    :crash => minority.map(id => Step.crash(id))
+  }
+
+  var cluster = Cluster(Setup { nodes, clients: 1, window, session_timeout: 1h, seed })
+  start: List<Step> = [:elect(minority[0]), :enqueue(0, :append("milk")), :settle]
+  work = List.filled(6, Step.enqueue(0, :append("tea")))
+  for step in start + faults + work + [:wait(10s)] {
+    cluster.play(step, (_, _) => {})
+  }
+
+  expect cluster.unfinished() == 0
+  expect cluster.nodes().count(node => node.machine.items.size == 7) == nodes - minority.size
+}
