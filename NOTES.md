@@ -28,8 +28,8 @@
   refused.
 - A retry is known by its session and number alone. If it carries another edit, that's ignored.
 - An edit whose index is out of range counts as executed, and that answer is replayed like any other.
-- Only the leader that took a request replies to it. A client retries after 300 ms, at the next node,
-  or at once if it's redirected.
+- Only the leader that took a request replies to it. A client retries at once if it's redirected.
+  Otherwise it retries after 300 ms, at each node in turn, wherever it was redirected in between.
 - A client that has nothing more to send reports its last replies once. If that's lost, they're kept
   until its next request or its session's expiry.
 - The log's time never goes back. A leader whose clock is fast expires sessions early. One whose

@@ -19,13 +19,19 @@ type Link =
 // The latest try at a command.
 data Attempt { node: NodeId, until_retry: Duration = retry_interval }
 
+// Where a client looks for the leader.
+data Search {
+  cluster_size: Size,
+  target: NodeId = 0,  // The node that it takes for the leader.
+  guess: NodeId = 0,   // The last one that it tried without being pointed there.
+}
+
 data Pending { change: Edit, attempt: Attempt }
 
 pub type Client {
-  cluster_size: Size,
   window: Window,
   session_timeout: Duration,
-  target: NodeId = 0,  // The node that it takes for the leader.
+  search: Search,
   link: Link = :closed,
   session: SessionId = 0,  // The latest one.
   unsent: Deque<Edit> = Deque(),
@@ -60,7 +66,7 @@ pub type Client {
 pub fn Client.new(cluster_size: Size, window: Window, session_timeout: Duration) -> Client {
   require cluster_size > 0
 
-  Client { cluster_size, window, session_timeout }
+  Client { window, session_timeout, search: Search { cluster_size } }
 }
 
 pub fn Client.enqueue(edit self, take change: Edit) {
@@ -85,28 +91,28 @@ pub fn Client.tick(edit self, elapsed: Duration, edit effects: List<Effect>) {
   }
 
   if edit @link is :opening(attempt) {
-    if attempt.renew_if_due(elapsed, edit @target, @cluster_size) {
-      effects.push(:send(@target, :open(@session_timeout)))
+    if attempt.renew_if_due(elapsed, edit @search) {
+      effects.push(:send(@search.target, :open(@session_timeout)))
     }
   }
 
   // A request is never moved to a new session, where it would look new.
   if @link is :ending and @pending.is_empty() { @link = :closed }
   if @link is :closed and not @unsent.is_empty() {
-    @link = :opening(Attempt { node: @target })
-    effects.push(:send(@target, :open(@session_timeout)))
+    @link = :opening(Attempt { node: @search.target })
+    effects.push(:send(@search.target, :open(@session_timeout)))
   }
 
   var due = List<Int>()
   for number, edit request in @pending {
-    if request.attempt.renew_if_due(elapsed, edit @target, @cluster_size) { due.push(number) }
+    if request.attempt.renew_if_due(elapsed, edit @search) { due.push(number) }
   }
 
   while @link is :open and @pending.size < @window {
     change = @unsent.pop_front() else break
     @last_number += 1
     @sent_in = proof_only(@sent_in + [@session])
-    @pending[@last_number] = Pending { change, attempt: Attempt { node: @target } }
+    @pending[@last_number] = Pending { change, attempt: Attempt { node: @search.target } }
     due.push(@last_number)
   }
 
@@ -115,7 +121,7 @@ pub fn Client.tick(edit self, elapsed: Duration, edit effects: List<Effect>) {
   // This is sent only once. If it's lost, the next request or the session's expiry frees the
   // replies.
   if @owes_receipt and @link is :open and @pending.is_empty() {
-    effects.push(:send(@target, :report(@session, Frozen.of(@receipt()))))
+    effects.push(:send(@search.target, :report(@session, Frozen.of(@receipt()))))
   }
 
   if @pending.is_empty() { @owes_receipt = false }
@@ -136,7 +142,7 @@ pub fn Client.receive(edit self, from: NodeId, reply: Reply, edit effects: List<
 
   match reply {
     :redirect(leader) => {
-      @target = leader
+      @search.target = leader
       if edit @link is :opening(attempt) { attempt.hurry_if_sent_to(from) }
       for _, edit request in @pending { request.attempt.hurry_if_sent_to(from) }
     }
@@ -197,18 +203,21 @@ fn Client.receipt(self) -> Receipt {
 }
 
 // Returns true if it's time for another try. If the target was the one that didn't answer, the
-// client moves on to the next node.
-fn Attempt.renew_if_due(
-  edit self,
-  elapsed: Duration,
-  edit target: NodeId,
-  cluster_size: Size,
-) -> Bool {
+// client moves on to another node.
+fn Attempt.renew_if_due(edit self, elapsed: Duration, edit search: Search) -> Bool {
   @until_retry -= elapsed
   if @until_retry > 0s { return false }
-  if target == @node { target = (target + 1) % cluster_size }
-  self = Attempt { node: target }
+  if search.target == @node { search.move_on() }
+  self = Attempt { node: search.target }
   true
+}
+
+// Each node gets its turn, apart from the one that just failed to answer. The turn doesn't follow
+// redirects, or the followers of a deposed leader could keep the client from ever getting further.
+fn Search.move_on(edit self) {
+  @guess = (@guess + 1) % @cluster_size
+  if @guess == @target { @guess = (@guess + 1) % @cluster_size }
+  @target = @guess
 }
 
 fn Attempt.hurry_if_sent_to(edit self, node: NodeId) {
