@@ -115,3 +115,19 @@ test "while a majority is in touch, every edit runs, whichever nodes are out" (
   expect cluster.unfinished() == 0
   expect cluster.nodes().count(node => node.machine.items.size == 7) == nodes - minority.size
 }
+
+test "a leader's clock that's set back and then put right expires no session" {
+  steps: List<Step> = [
+    :shift_clock(0, -1h),
+    :wait(5ms),
+    :shift_clock(0, 1h),
+    :enqueue(0, :append("tea")),
+  ]
+  expect run(steps) == ([:executed(:added(1))], ["milk", "tea"])
+}
+
+test "an idle session expires while leaders whose clocks are behind take turns" {
+  var steps: List<Step> = [:shift_clock(1, -1h), :shift_clock(2, -1h)]
+  for turn in 0..6 { steps += [:elect(1 + turn % 2), :wait(1500ms)] }
+  expect run(steps + [:enqueue(0, :append("tea"))]) == ([:refused(:expired)], ["milk"])
+}
