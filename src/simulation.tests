@@ -1,4 +1,5 @@
 // Whole runs with faults. The audit watches each one, and these tests then judge it in other ways.
+import random
 import ./chaos { Chaos }
 import ./edits { Answer, Edit }
 import ./machine { Command, Outcome, RequestId, SessionId, Verdict }
@@ -161,4 +162,53 @@ test "made-up runs have replays across leaders, and both kinds of refused retry"
   }
 
   expect across_leaders >= 5 and expired_after_running >= 5 and late_copies >= 5
+}
+
+fn one_client(nodes: Few, seed: Int, take steps: List<Step>) -> Script {
+  Script { setup: cluster.Setup { nodes, clients: 1, seed }, client_names: ["ann"], steps }
+}
+
+// The model takes the log's timestamps as given. These two tests hold them to the time that passed.
+test "the log's time is never ahead of the fastest that any clock has been" (
+  seed: Int,
+  nodes: Few,
+) {
+  var rng = random.new(seed), steps = List<Step>()
+  for _ in 0..40 {
+    id = rng.below(nodes)
+    steps.push(match rng.below(5) {
+      0 => :elect(id)
+      1 => :restart(id)
+      2 => :enqueue(0, :append("tea"))
+      else => :shift_clock(id, 1s * rng.between(-10, 10))
+    })
+
+    steps.push(:wait(1ms * rng.between(1, 300)))
+  }
+
+  var errors = List.filled(nodes, 0s), fastest = 0s
+  _ = run(one_client(nodes, seed, steps), (now, event, _) => {
+    if event is :step(:shift_clock(id, shift)) {
+      errors[id] += shift
+      fastest = max(fastest, errors[id])
+    }
+
+    if event is :applied(_, _, entry, _) { expect entry.stamp <= Moment.epoch() + now + fastest }
+  })
+}
+
+test "an idle session lasts no longer than its timeout, whoever leads and however slow the clocks" (
+  seed: Int,
+  nodes: Few,
+) {
+  var rng = random.new(seed)
+  var steps = List.filled_by(nodes, id => Step.shift_clock(id, 1s * rng.between(-10, 10)))
+  steps += [:enqueue(0, :append("tea")), :settle]
+  for _ in 0..4 {
+    id = rng.below(nodes)
+    steps += [:shift_clock(id, -1s * rng.below(10)), :elect(id), :settle, :wait(500ms)]
+  }
+
+  finished = run_quietly(one_client(nodes, seed, steps))
+  expect finished.cluster.nodes().all(node => node.machine.sessions.is_empty())
 }
