@@ -33,7 +33,7 @@
 - A client that has nothing more to send reports its last replies once. If that's lost, they're kept
   until its next request or its session's expiry.
 - The log's time never goes back. A leader whose clock is fast expires sessions early. One whose
-  clock is behind the log carries on from the last timestamp, so the time between that entry and its
-  election doesn't count as idle.
+  clock is behind the log carries on from the last timestamp, by the time that has passed since. If it
+  has restarted, it counts only from when it applied that entry again.
 - A cluster is called stuck if it makes no progress for 60 simulated seconds after its faults end.
 - A script's clock shifts may add up to 10,000 years, which keeps timestamps in their range.

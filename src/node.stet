@@ -63,7 +63,8 @@ pub type Node {
   // position too.
   pub readonly machine: Machine = Machine(),
   until_election: Duration = 0s,
-  clock_correction: Duration = 0s,
+  // The latest timestamp that it has applied, carried forward by its timer and not by its clock.
+  log_time: Moment = Moment.epoch(),
 }
   // A node never goes back to an earlier term, or votes twice in one, even across a crash.
   claim every method {
@@ -111,6 +112,7 @@ pub fn Node.restart(edit self) {
 
   @role = :follower(none)
   @machine = Machine()
+  @log_time = Moment.epoch()
   @reset_election_timer()
 }
 
@@ -127,6 +129,7 @@ pub fn Node.tick(edit self, elapsed: Duration, clock: Moment, edit effects: List
     @log[at].command is :tick and @log[at].client is none
   }
 
+  @log_time = max(@log_time + elapsed, @machine.time)
   if @is_leader() {
     stamp = @stamp(clock)
     if @needs_tick(stamp) { @append(:tick, none, stamp, edit effects) }
@@ -239,17 +242,15 @@ fn Node.count_vote(edit self, voter: NodeId, edit effects: List<Effect>) {
     voters.add(voter)
     if not is_majority(voters.size, @cluster_size) { return }
     @role = :leader(Map.of(@peers(), peer => (peer, Follower { assumed: @log.size })))
-    @clock_correction = 0s
     effects.push(:elected(@term))
   }
 }
 
 // A leader whose clock is behind the log carries on from the log's time. Otherwise, one timestamp
 // from far in the future would stop all expiry until the other clocks had caught up with it.
-fn Node.stamp(edit self, clock: Moment) -> Moment {
+fn Node.stamp(self, clock: Moment) -> Moment {
   latest = @log.last()?.stamp else Moment.epoch()
-  @clock_correction = max(@clock_correction, latest - clock)
-  clock + @clock_correction
+  max(clock, max(latest, @log_time))
 }
 
 fn Node.needs_tick(self, stamp: Moment) -> Bool {

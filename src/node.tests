@@ -177,7 +177,7 @@ test "a restarted node rebuilds its list and its sessions from the log" {
 
 test "a leader logs one tick when a session is idle, and none before" {
   var bench = Bench.with_session()
-  bench.clock += 9999ms
+  bench.clock = bench.nodes[0].log[1].stamp + 9999ms
   bench.catch_up(0, [0, 1, 2])
   expect bench.nodes.all(node => node.log.size == 2 and node.machine.sessions.has(2))
   bench.clock += 1ms
@@ -199,11 +199,16 @@ test "sessions still expire on time after a leader whose clock was years ahead" 
   bench.catch_up(0, [0, 1, 2])
   bench.clock = Moment.epoch()
   bench.elect(1, [0, 1, 2])
-  bench.catch_up(1, [0, 1, 2])
-  bench.clock += 9999ms
-  bench.catch_up(1, [0, 1, 2])
-  expect bench.nodes.all(node => node.machine.sessions.keys() == [3])
+  for elapsed in [0s, 9999ms] {
+    bench.clock += elapsed
+    bench.tick(1, elapsed)
+    bench.exchange([0, 1, 2])
+  }
+
+  expect bench.nodes.all(node => node.log.size == 4 and node.machine.sessions.keys() == [3])
   bench.clock += 1ms
+  bench.tick(1, 1ms)
+  expect bench.nodes[1].log.size == 5
   bench.catch_up(1, [0, 1, 2])
   expect bench.nodes.all(node => node.machine.sessions.is_empty())
 }
@@ -236,7 +241,7 @@ fn Bench.misbehave(edit self, edit rng: random.Rng, step: Int) {
   match rng.below(100) {
     0..=2 => @stand(id)
     3 => @nodes[id].restart()
-    4..=15 => @submit(id, :open(1ms * step))  // The timeout makes each command different.
+    4..=15 => @submit(id, :open(1h + 1ms * step))  // The timeout makes each command different.
     16..=39 => if @nodes[id].is_leader() { @tick(id, heartbeat_interval) }
     else => if not @letters.is_empty() {
       recent = if rng.chance(0.9) { min(@letters.size, 4) } else { @letters.size }
