@@ -58,3 +58,10 @@ test "a cut also loses what was on its way" {
   network.inject(:isolate(first))
   expect arrivals(edit network, 1s).is_empty()
 }
+
+test "a second partition doesn't heal the first" {
+  var network = with_fault(:partition([0]))
+  network.inject(:partition([1]))
+  network.send(0s, first, third, 1)
+  expect arrivals(edit network, 1s).is_empty()
+}
