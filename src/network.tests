@@ -65,3 +65,26 @@ test "a second partition doesn't heal the first" {
   network.send(0s, first, third, 1)
   expect arrivals(edit network, 1s).is_empty()
 }
+
+test "two faults stop just the messages that either one stops alone" {
+  faults: List<Fault> = [
+    :isolate(ann),
+    :isolate(first),
+    :deafen(ann),
+    :deafen(second),
+    :delay(first, 1s),
+    :partition([0]),
+    :partition([1]),
+    :partition([0, 1]),
+  ]
+  (earlier, later) = (faults[each(0..faults.size)], faults[each(0..faults.size)])
+  for from in [ann, first, second, third] {
+    for to in [ann, first, second, third] {
+      var network = with_fault(earlier)
+      network.inject(later)
+      network.send(0s, from, to, 7)
+      expect arrivals(edit network, 1h).size
+        == min(copies(earlier, from, to), copies(later, from, to))
+    }
+  }
+}
