@@ -55,8 +55,8 @@ comment. The nodes are n1, n2 and so on. Every run begins by electing n1, and en
 | `crash n1`, `restart n1` | A node keeps its term, its vote and its log, and rebuilds the rest. |
 | `clock n2 +1h` | Moves a node's clock, forward or back. |
 | `isolate ann`, `deafen n1` | Cuts off a client or a node, or just what's sent to it. |
-| `delay ann 1s` | What it sends takes that much longer. |
-| `partition n1 n2` | Cuts these nodes off from the other nodes. Clients reach both sides. |
+| `delay ann 1s` | What it sends takes that much longer than usual. This replaces its earlier `delay`. |
+| `partition n1 n2` | Cuts these nodes off from the other nodes. Clients reach both sides. Partitions add up. |
 | `heal` | Ends every `isolate`, `deafen`, `delay` and `partition`. |
 | `loss 10`, `repeat 10` | That percentage of messages is lost, or arrives again up to 3 s later. |
 | `settle` | Ends all network faults, restarts what's down, and waits until every request has a verdict and every replica has caught up. |

@@ -23,7 +23,7 @@ data Cuts {
   isolated: Set<Party> = Set(),
   deaf: Set<Party> = Set(),
   delays: Map<Party, Duration> = Map(),
-  one_side: Set<NodeId> = Set(),
+  partitions: List<Set<NodeId>> = [],  // One side of each.
 }
 
 pub type Network<T> {
@@ -50,7 +50,7 @@ pub fn Network.inject(edit self, fault: Fault) {
     :isolate(party) => @cuts.isolated.add(party)
     :deafen(party) => @cuts.deaf.add(party)
     :delay(party, delay) => @cuts.delays[party] = delay
-    :partition(nodes) => @cuts.one_side = Set.of(nodes)
+    :partition(nodes) => @cuts.partitions.push_unique(Set.of(nodes))
     :loss(percent) => @loss = percent
     :repeat(percent) => @repeat = percent
   }
@@ -101,5 +101,5 @@ fn Cuts.block(self, from: Party, to: Party) -> Bool {
   @isolated.has(from)
     or @isolated.has(to)
     or @deaf.has(to)
-    or from is :node(a) and to is :node(b) and @one_side.has(a) != @one_side.has(b)
+    or from is :node(a) and to is :node(b) and @partitions.any(side => side.has(a) != side.has(b))
 }
