@@ -74,3 +74,7 @@ test complaint {
   "clock n1 -6000y\nclock n1 +6000y" => "3: clocks can shift by 10,000 years in all"
   "crash n3\nnodes 2"                => "3: settings go before the first step"
 }
+
+test "a script that an editor saved with a byte-order mark is read" {
+  expect parse("\u{feff}clients ann\r\nann remove 0\r\n") == parse("clients ann\nann remove 0\n")
+}
