@@ -9,6 +9,8 @@ import ./node { ClientId, NodeId }
 // A Moment ends after about 18,000 years. A log that got there would never expire another session.
 const max_clock_shifts = 24h * 365 * 10_000
 
+const byte_order_mark = "\u{feff}"
+
 pub data Script { setup: Setup, client_names: List<Text>, steps: List<Step> }
 
 pub data Invalid { line: Int, message: Text }
@@ -39,7 +41,8 @@ table Keyword | usage: Str {
 
 pub fn parse(source: [u8]) -> Script {
   var script = Script { setup: Setup { clients: 0 }, client_names: [], steps: [] }
-  for index, line in source.split('\n').list() {
+  body = source.strip_prefix(byte_order_mark) else source
+  for index, line in body.split('\n').list() {
     text = line.utf8() else fail Invalid { line: index + 1, message: "expected UTF-8" }
     words = text.words().list()
     comment = words.find_where(word => word.starts_with("#")) else words.size
