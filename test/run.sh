@@ -29,3 +29,14 @@ code=0
 printf 'crash n9\n' | "$PROGRAM" play - > out 2> err || code=$?
 [ "$code" = 2 ]
 grep -qF 'line 1: expected a node from n1 to n3' err
+
+# Reads 300,000 copies of a line, which takes well under a second. The last line is wrong, so that
+# none of the script is played.
+expect_quick_to_read() {
+  { echo 'clients ann'; yes "$1" | head -n 300000; echo 'stop'; } > long
+  code=0
+  timeout 20 "$PROGRAM" play long > out 2> err || code=$?
+  [ "$code" = 2 ] && grep -qF 'line 300002:' err || { echo "too slow, or misread: $1"; exit 1; }
+}
+
+expect_quick_to_read 'clock n1 +1ms'
