@@ -39,4 +39,8 @@ expect_quick_to_read() {
   [ "$code" = 2 ] && grep -qF 'line 300002:' err || { echo "too slow, or misread: $1"; exit 1; }
 }
 
-expect_quick_to_read 'clock n1 +1ms'
+for line in 'ann append tea' 'ann insert 0 tea' 'ann remove 0' 'wait 1s' 'elect n1' 'crash n1' \
+  'restart n1' 'isolate ann' 'deafen n1' 'delay ann 1s' 'partition n1' 'loss 1' 'repeat 1' heal \
+  settle 'clock n1 +1ms'; do
+  expect_quick_to_read "$line"
+done
