@@ -41,12 +41,13 @@ table Keyword | usage: Str {
 
 pub fn parse(source: [u8]) -> Script {
   var script = Script { setup: Setup { clients: 0 }, client_names: [], steps: [] }
+  var clock_shifts = 0s
   body = source.strip_prefix(byte_order_mark) else source
   for index, line in body.split('\n').list() {
     text = line.utf8() else fail Invalid { line: index + 1, message: "expected UTF-8" }
     words = text.words().list()
     comment = words.find_where(word => word.starts_with("#")) else words.size
-    script.add_line(words[..comment]) catch mistake {
+    script.add_line(words[..comment], edit clock_shifts) catch mistake {
       fail Invalid { line: index + 1, message: mistake.message }
     }
   }
@@ -54,7 +55,8 @@ pub fn parse(source: [u8]) -> Script {
   script
 }
 
-fn Script.add_line(edit self, words: [Str]) {
+// `clock_shifts` adds up the size of every shift so far.
+fn Script.add_line(edit self, words: [Str], edit clock_shifts: Duration) {
   first = words.first() else return
   if @find_client(first) is some(client) {
     @steps.push(:enqueue(client, parse_edit(words[1..])))
@@ -74,7 +76,15 @@ fn Script.add_line(edit self, words: [Str]) {
       @setup.window = Window.of(number(count)) else fail mistake(count, "1 or more")
     (:timeout, [length]) => @setup.session_timeout = duration(length)
     (:seed, [seed]) => @setup.seed = number(seed)
-    else => @steps.push(@parse_step(keyword, words[1..]))
+    else => {
+      step = @parse_step(keyword, words[1..])
+      if step is :shift_clock(_, shift) { clock_shifts += shift.abs() }
+      if clock_shifts > max_clock_shifts {
+        fail Mistake { message: "clocks can shift by 10,000 years in all" }
+      }
+
+      @steps.push(step)
+    }
   }
 }
 
@@ -84,7 +94,7 @@ fn Script.parse_step(self, keyword: Keyword, operands: [Str]) -> Step {
     (:elect, [name]) => :elect(@node(name))
     (:crash, [name]) => :crash(@node(name))
     (:restart, [name]) => :restart(@node(name))
-    (:clock, [name, shift]) => :shift_clock(@node(name), @clock_shift(shift))
+    (:clock, [name, shift]) => :shift_clock(@node(name), signed_duration(shift))
     (:isolate, [name]) => :fault(:isolate(@party(name)))
     (:deafen, [name]) => :fault(:deafen(@party(name)))
     (:delay, [name, length]) => :fault(:delay(@party(name), duration(length)))
@@ -128,20 +138,6 @@ fn Script.node(self, name: Str) -> NodeId {
 fn Script.party(self, name: Str) -> Party {
   if node_number(name) is not none { return :node(@node(name)) }
   :client(@find_client(name) else fail mistake(name, "a node or a client"))
-}
-
-fn Script.clock_shift(self, word: Str) -> Duration {
-  shift = signed_duration(word)
-  var total = shift.abs()
-  for step in @steps {
-    if step is :shift_clock(_, earlier) { total += earlier.abs() }
-  }
-
-  if total > max_clock_shifts {
-    fail Mistake { message: "clocks can shift by 10,000 years in all" }
-  }
-
-  shift
 }
 
 fn number(word: Str) -> Int { word.to_int() else fail mistake(word, "a whole number") }
