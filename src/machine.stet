@@ -64,6 +64,10 @@ pub fn Machine.new() -> Machine { Machine {} }
 pub fn Machine.apply(edit self, stamp: Moment, command: Command) -> Applied {
   claim @position == old @position + 1 and @time == max(old @time, stamp)
 
+  // Only a request gets a verdict, and only an open is told of a session.
+  claim (result.outcome is :decided(_, _)) == (command is :request(_, _, _))
+  claim (result.outcome is :opened(_)) == (command is :open(_))
+
   // The list changes only when a request runs, and then it's for the first time.
   claim if result.outcome is :decided(id, :executed(answer)) {
     not (old @history).has(id)
