@@ -133,6 +133,24 @@ test "an entry that changes a request's edit, id or client is caught" {
   expect broken_by([logged(3, forged, :decided(id, :replayed(:added(0))))]) == :true_entry
 }
 
+test "an open or a receipt that isn't what its client sent is caught" {
+  report: Command = :report(1, no_receipt())
+  false_receipt = Frozen.of(Receipt { through: 7, missing: Set.of([1]) })
+  forged = each(
+    logged(3, entry(:open(1s)), :opened(3)),
+    logged(3, Entry { ..entry(:open(10s)), client: 1 }, :opened(3)),
+    logged(3, entry(:report(1, false_receipt)), :reported),
+    logged(3, Entry { ..entry(report), client: none }, :reported),
+    logged(3, Entry { ..entry(:tick), client: 0 }, :ticked),
+    logged(
+      3,
+      entry(:request(id, :append("milk"), false_receipt)),
+      :decided(id, :replayed(:added(0))),
+    ),
+  )
+  expect broken_by([:sent(0, 0, report), forged]) == :true_entry
+}
+
 test "a replica that ends without an applied entry is caught" {
   var audit = Audit()
   audit.observe(ticked(1))
