@@ -19,7 +19,7 @@ pub table Rule    | text: Str {
   own_reply       | "a verdict went to a client that didn't ask for it"
   own_session     | "a client used a session that it hadn't opened"
   one_id          | "an edit wasn't sent under one id of its own"
-  true_entry      | "a request in the log isn't one that its client sent"
+  true_entry      | "a command in the log isn't one that its client sent"
 }
 
 // All that has happened to one request.
@@ -46,6 +46,7 @@ pub type Audit {
   pub readonly log: List<(Entry, Applied)> = [],
   leaders: Map<Int, NodeId> = Map(),
   given: Map<ClientId, List<Given>> = Map(),
+  sent: Map<ClientId, List<Command>> = Map(),
   leases: Map<SessionId, Lease> = Map(),
   time: Moment = Moment.epoch(),  // The log's latest timestamp.
 }
@@ -57,10 +58,14 @@ pub fn Audit.observe(edit self, event: Event) {
     :step(:enqueue(client, change)) => @given.get_or_insert(client, []).push(Given { change })
     :step(_) => {}
     :elected(node, term) => check(@leaders.get_or_insert(term, node) == node, :one_leader)
-    :sent(client, _, command) => match command {
-      :tick | :open(_) => {}
-      :request(id, change, _) => @add_request(client, id, change)
-      :report(session, _) => @check_owner(client, session)
+    :sent(client, _, command) => {
+      match command {
+        :tick | :open(_) => {}
+        :request(id, change, _) => @add_request(client, id, change)
+        :report(session, _) => @check_owner(client, session)
+      }
+
+      @sent.get_or_insert(client, []).push(command)
     }
     :applied(node, position, entry, applied) => {
       if position > @log.size { @add_to_log(entry, applied) }
@@ -114,6 +119,7 @@ fn Audit.check_owner(self, client: ClientId, session: SessionId) {
 }
 
 fn Audit.add_to_log(edit self, entry: Entry, applied: Applied) {
+  check(@was_sent(entry), :true_entry)
   @log.push((entry, applied))
   @check_expiries(entry.stamp, applied.expired)
   @renew_lease(entry.command)
@@ -122,9 +128,8 @@ fn Audit.add_to_log(edit self, entry: Entry, applied: Applied) {
   }
 
   :decided(id, verdict) = applied.outcome else return
-  :request(asked, change, _) = entry.command else fail Rule.true_entry
-  edit record = @requests.get(id) else fail Rule.true_entry
-  check(asked == id and change == record.change and entry.client == record.client, :true_entry)
+  check(entry.command is :request(asked, _, _) and asked == id, :true_entry)
+  edit record = @requests[id]
   has_expired = @expiries.has(id.session)
   if has_expired { check(verdict == :refused(:expired), :stays_expired) }
   match verdict {
@@ -135,6 +140,14 @@ fn Audit.add_to_log(edit self, entry: Entry, applied: Applied) {
   }
 
   record.verdicts.push((@log.size, verdict))
+}
+
+// A leader makes up nothing but ticks. The search begins with the latest command, since an entry
+// seldom lags far behind.
+fn Audit.was_sent(self, entry: Entry) -> Bool {
+  client = entry.client else return entry.command is :tick
+  @sent.get(client) is some(commands)
+    and commands.find_last_where(command => command == entry.command) is not none
 }
 
 // An entry has to expire the sessions whose time is up, and no others.

@@ -40,6 +40,7 @@ fn ticked(
 fn broken_by(events: [Event]) -> Rule? {
   var audit = Audit()
   start: List<Event> = [
+    :sent(0, 0, :open(10s)),
     logged(1, entry(:open(10s)), :opened(1)),
     :step(:enqueue(0, :append("milk"))),
     sent(0, id, "milk"),
@@ -90,7 +91,7 @@ test "a retry or a receipt puts off an expiry, and counts from the log's latest 
     decided(4, :replayed(:added(0)), 1s),
     logged(4, entry(:report(1, no_receipt()), 1s), :reported),
   )
-  start = [ticked(3, 5s), renewal]
+  start: List<Event> = [ticked(3, 5s), :sent(0, 0, :report(1, no_receipt())), renewal]
   expect broken_by(start + [ticked(5, 15s - 1us, expired: [1])]) == :timely_expiry
   expect broken_by(start + [ticked(5, 15s - 1us), ticked(6, 15s, expired: [1])]) is none
 }
@@ -116,7 +117,11 @@ test "an edit that moves to a new session or number, or a number that's reused, 
 
 test "a request that no client was given, or that none sent, is caught" {
   opened = logged(3, Entry { ..entry(:open(10s)), client: 1 }, :opened(3))
-  expect broken_by([opened, sent(1, RequestId { ..id, session: 3 }, "milk")]) == :one_id
+  expect broken_by([
+    :sent(1, 0, :open(10s)),
+    opened,
+    sent(1, RequestId { ..id, session: 3 }, "milk"),
+  ]) == :one_id
 
   unsent = RequestId { ..id, number: 2 }
   forged = logged(3, entry(:request(unsent, :append("tea"), no_receipt())), :decided(unsent, ran))
