@@ -33,7 +33,7 @@ pub type Client {
   session_timeout: Duration,
   search: Search,
   link: Link = :closed,
-  session: SessionId = 0,  // The latest one.
+  pub readonly session: SessionId = 0,  // The latest one, or 0 before the first.
   unsent: Deque<Edit> = Deque(),
   pending: Map<Int, Pending> = Map(),
   last_number: Int = 0,  // Numbers carry on across sessions, so each names one edit.
@@ -54,6 +54,10 @@ pub type Client {
 
   claim if @link is :closed | :opening(_) { @pending.is_empty() }
 
+  // It uses no session but one that it was told of.
+  claim @session >= 0 and if @link is :open | :ending { @session > 0 }
+  claim every method except [receive] { @session == old @session }
+
   // A number never gets another edit or another session.
   claim every method except [enqueue] { @given == old @given }
   claim every method { (old @sent_in).is_prefix_of(@sent_in) }
@@ -65,6 +69,7 @@ pub type Client {
 
 pub fn Client.new(cluster_size: Size, window: Window, session_timeout: Duration) -> Client {
   require cluster_size > 0
+  claim result.session == 0
 
   Client { window, session_timeout, search: Search { cluster_size } }
 }
@@ -139,6 +144,7 @@ pub fn Client.receive(edit self, from: NodeId, reply: Reply, edit effects: List<
   }
 
   claim @last_number == old @last_number
+  claim @session == old @session or reply == :done(:opened(@session))
 
   match reply {
     :redirect(leader) => {
@@ -170,9 +176,13 @@ spec fn Client.awaits(self, id: RequestId) -> Bool {
 spec fn Client.may_send(self, effect: Effect) -> Bool {
   match effect {
     :send(_, :open(timeout)) => timeout == @session_timeout
-    :send(_, :request(id, change, receipt)) =>
-      @awaits(id) and @given.get(id.number - 1) == change and @is_true(receipt)
-    :send(_, :report(session, receipt)) => session == @session and @is_true(receipt)
+    :send(_, :request(id, change, receipt)) => id.session == @session
+      and @session > 0
+      and @awaits(id)
+      and @given.get(id.number - 1) == change
+      and @is_true(receipt)
+    :send(_, :report(session, receipt)) =>
+      session == @session and @session > 0 and @is_true(receipt)
     :send(_, :tick) | :received(_, _) => false
   }
 }

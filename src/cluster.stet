@@ -68,6 +68,20 @@ pub type Cluster {
     }
   }
 
+  // A client's session is one that its own entry in the agreed log opened.
+  claim every id, client in @clients {
+    client.session == 0 or @replicas.has_answered(id, :opened(client.session))
+  }
+
+pub proof fn no_session_is_shared(cluster: Cluster, a: ClientId, b: ClientId) {
+  require a < cluster.clients.size, b < cluster.clients.size
+
+  spec session = cluster.clients[a].session
+  claim if session > 0 and session == cluster.clients[b].session { a == b } by {
+    replicas.a_session_has_one_client(cluster.replicas, a, b, session)
+  }
+}
+
 spec fn is_genuine(packet: Packet<Payload>, replicas: Replicas) -> Bool {
   match (packet.from, packet.to, packet.payload) {
     (:node(from), :node(to), :peer(message)) => replicas.is_genuine(Letter { from, to, message })

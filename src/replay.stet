@@ -53,3 +53,14 @@ proof fn answer_is_remembered(log: [Entry], earlier: Int, later: Int, id: Reques
 
   if earlier < later { answer_is_remembered(log, earlier, later - 1, id) }
 }
+
+// A session's id is the position of the entry that opened it.
+pub proof fn position_is_size(log: [Entry]) {
+  decreases log.size
+  claim if replay(log) is some(replayed) {
+    replayed.machine.position == log.size
+      and if replayed.last?.outcome is some(:opened(session)) { session == log.size }
+  }
+
+  if log.size > 0 { position_is_size(log[..log.size - 1]) }
+}

@@ -2,7 +2,7 @@
 // the schedule: any node may stand or restart at any time, and any message that was ever sent may
 // arrive late, again or never. The proof is in safety/.
 import random
-import ./machine { Command, Outcome, RequestId, Verdict }
+import ./machine { Command, Outcome, RequestId, SessionId, Verdict }
 import ./node { Append, ClientId, Effect, Entry, LogEnd, Message, Node, NodeId }
 import ./raft { Letter }
 import ./replay as replays { answer_in, replay, verdict_at }
@@ -186,6 +186,26 @@ pub proof fn answers_never_differ(
     if a != b {
       replays.only_the_first_copy_runs(log, min(a, b), max(a, b), id)
     }
+  }
+}
+
+// No two clients are told of the same session.
+pub proof fn a_session_has_one_client(
+  replicas: Replicas,
+  a: ClientId,
+  b: ClientId,
+  session: SessionId,
+) {
+  require replicas.has_answered(a, :opened(session)), replicas.has_answered(b, :opened(session))
+  claim a == b
+
+  log = replicas.agreed()
+  prove every position in 1..=log.size {
+    every client: ClientId {
+      if raft.answers(log[..position], client, :opened(session)) { position == session }
+    }
+  } by {
+    replays.position_is_size(log[..position])
   }
 }
 
