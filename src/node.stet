@@ -394,7 +394,6 @@ fn Node.apply_up_to(edit self, position: Size, edit effects: List<Effect>) {
 
   for at in @machine.position..position {
     invariant @machine.position == at
-    invariant identical(@view(), (old self).view().applied_to(@machine.position))
     invariant every told in old effects.size..effects.size {
       raft.tells_of(@log, position, effects[told])
     }

@@ -107,6 +107,7 @@ pub fn Replicas.act(edit self, id: NodeId, take action: Action) -> List<Effect> 
     logs.follower_copies_leader(@past.copies.logs, step, append)
   }
 
+  // What it sends is genuine from now on, which is all that its receiver will need.
   prove every effect in effects {
     if effect is :send(to, message) { @past.after(step).backs(Letter { from: id, to, message }) }
   } by {
