@@ -2,11 +2,22 @@
 
 ## Open questions about the spec
 - **Is an expired session's *first* try of a request refused too?** Yes. Once a session is gone, the
-  cluster can't tell a first try from a retry, so it refuses both.
-- **What does a client do with a refused request?** It reports that the outcome is unknown, and never
-  sends that edit again. It opens a new session for the edits that it hasn't sent yet.
+  cluster can't tell a first try from a retry, so it refuses both. So even on a healthy cluster, a
+  client that has been quiet for its timeout loses up to a window of new edits. It could instead send
+  keep-alives, or open a new session after a long quiet.
+- **What does a client do with a refused request?** It reports "session expired", which leaves the
+  outcome unknown, and never sends that edit again. It opens a new session for the edits that it
+  hasn't sent yet.
 - **Do a client's requests run in the order that it sent them?** Not those that are in flight
   together: they run in the order that they reach the log. A window of 1 keeps them in order.
+- **Should a leader that hears nothing step down?** It doesn't. After `deafen n1`, its heartbeats hold
+  off an election, so nothing runs until `heal`, and sessions may expire meanwhile. Stepping down would
+  mend that, but would halt a cluster whose followers are only slow, which now carries on.
+- **Should a client tell the reply to its latest open from a late one?** It can't. If the reply for a
+  spare session arrives while it's opening another, it takes the spare, and if that has expired, up to
+  a window of edits is refused. To mend that, each open would have to carry a number.
+- **Should sizes and durations have limits?** The spec gives none, so there are none. An absurd
+  `--clients`, `--nodes` or `--requests` runs out of memory, and `delay ann 1y` takes about an hour.
 
 ## Rules that must always hold
 1. My request changes the list at most once, however often I retry it and whoever leads.
@@ -20,8 +31,8 @@
    to nobody else.
 
 ## Other rules
-- A session's id is the log position that opened it. A repeated open makes a spare session, which is
-  never used, and expires.
+- A session's id is the log position that opened it. A repeated open makes a spare session, which
+  expires like any other.
 - Any request, retry or receipt that reaches the log keeps its session alive. Clients send nothing
   just to keep one alive.
 - An entry expires sessions before its own command runs, so a retry that's exactly a timeout late is
@@ -35,5 +46,6 @@
 - The log's time never goes back. A leader whose clock is fast expires sessions early. One whose
   clock is behind the log carries on from the last timestamp, by the time that has passed since. If it
   has restarted, it counts only from when it applied that entry again.
+- Time passes in whole milliseconds, so each `wait` is rounded up to one.
 - A cluster is called stuck if it makes no progress for 60 simulated seconds after its faults end.
 - A script's clock shifts may add up to 10,000 years, which keeps timestamps in their range.

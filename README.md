@@ -38,7 +38,7 @@ Each line begins with the simulated time in seconds. `>` marks a step of the scr
 examples/late-copy.txt show the two kinds of refusal.
 
 The exit code is 0 if every rule held, 1 if one was broken or the cluster got stuck, 2 for a bad
-script or option, and 3 if output was lost.
+script or option, 3 if output was lost, 102 if memory ran out, and 141 if its reader closed the pipe.
 
 ## Scripts
 
@@ -62,7 +62,9 @@ comment. The nodes are n1, n2 and so on. Every run begins by electing n1, and en
 | `settle` | Ends all network faults, restarts what's down, and waits until every request has a verdict and every replica has caught up. |
 
 Logs are never compacted, so memory grows with the run, and a restart takes longer as it goes on.
-100,000 requests take about 3 s and 200 MB.
+100,000 requests take about 3 s and 200 MB. Time grows faster than that, as an insert or a remove
+shifts the rest of the list: 400,000 take about 35 s. Each request also costs time in proportion to
+how many its client has in flight, so 10,000 at once take about 20 s.
 
 ## What's proved, and what's only tested
 
@@ -75,6 +77,7 @@ its messages are lost, repeated or delayed (src/replicas.stet and src/cluster.st
   at the same position.
 - A client hears only the verdict of one of its own entries in that log. Two answers to one request
   never differ, whichever leaders gave them.
+- A client's session is one that its own entry in that log opened, so no two clients share one.
 - A node sends a vote only to the one candidate that it has recorded for that term, and records one
   only if that candidate's log is as new as its own. One that accepts an append then has just the
   entries that were sent. src/raft.stet has all the rules that a node is proved to keep.
@@ -92,6 +95,7 @@ src/promises.stet and src/replay.stet):
 
 **Proved of a client,** whatever it's told (src/client.stet):
 - Its nth edit is only ever sent as request number n, and always in the same session.
+- It sends requests and receipts only in the latest session that it has taken from a reply.
 - It passes on at most one verdict for a request, and sends that request no more after that.
 - A receipt that it sends covers just the requests whose verdicts it has passed on.
 
@@ -101,19 +105,22 @@ src/promises.stet and src/replay.stet):
 - They don't rule out a panic, such as a number that overflows, or running out of memory.
 - A crash keeps a node's term, vote and log whole. There's no real disk to tear a write.
 - The network is proved to forge no message between nodes, and no verdict. That a client's command
-  reaches the leader unchanged, and that two clients never share a session, is left to the audit.
+  reaches the leader unchanged is left to the audit.
 
 **Checked on every run,** by an audit that watches from outside (src/audit.stet), and not proved: that
-each request in the log is one that its client was given and sent, that a client uses only sessions
-that it opened, that a verdict goes to the client that sent that request, and that no reply is freed
-before its client really has it. The audit also checks again that a term has one leader, that replicas
-apply the same log with the same results, that an edit keeps one id and runs at most once, that
-replays match, that sessions expire neither early nor late, and that their requests are then refused.
+each command in the log is just as its client sent it, that each request is an edit that its client was
+given, that a verdict goes to the client that sent that request, and that no reply is freed before its
+client really has it. The audit also checks again that a term has one leader, that replicas apply the
+same log with the same results, that a client uses only sessions that it opened, that an edit keeps one
+id and runs at most once, that replays match, that sessions expire neither early nor late by the log's
+timestamps, and that their requests are then refused.
 
-**Only tested:** that a leader is elected and every request gets a verdict once the faults end; how a
-leader turns its clock into timestamps; that a quiet cluster still expires its sessions, and keeps at
-most a window of replies for each; and the audit itself, the scripts, the trace and the summary. Whole
-runs are compared with a plain model that forgets nothing.
+**Only tested:** that a leader is elected and every request gets a verdict once the faults end, or
+while just a minority of the nodes is down, isolated or partitioned off; that the log's time is never
+ahead of the fastest that any clock has been, and that slow clocks don't hold it back; that a quiet
+cluster still expires its sessions, and keeps at most a window of replies for each; and the audit
+itself, the scripts, the trace and the summary. Whole runs are compared with a plain model that forgets
+nothing.
 
 ## The code
 

@@ -152,7 +152,7 @@ pub fn Client.receive(edit self, from: NodeId, reply: Reply, edit effects: List<
       if edit @link is :opening(attempt) { attempt.hurry_if_sent_to(from) }
       for _, edit request in @pending { request.attempt.hurry_if_sent_to(from) }
     }
-    // A repeated open makes a spare session, which is never used, and expires.
+    // A repeated open makes a spare session, whose reply is ignored unless the client needs one.
     :done(:opened(session)) => if @link is :opening(_) and session > @session {
       @session = session
       @link = :open
