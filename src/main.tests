@@ -72,3 +72,111 @@ test "an option that's out of range exits with 2" with scenarios {
     expect result.stderr.contains("--{option.cut(' ').0}")
   })
 }
+
+fn expect_summary(source: Str, summary: Str) {
+  with_tool(() => {
+    expect run_command("--quiet play -", input: source) == CommandResult { stdout: summary }
+  })
+}
+
+test "an edit after a long pause runs, in a new session" with scenarios {
+  source = """
+    clients ann
+    ann append a
+    wait 3s
+    ann append b
+    """
+  summary = """
+    request  edit      in the log     client heard
+    ann#1    append a  executed at 3  added at 0
+    ann#2    append b  executed at 7  added at 1
+
+    session  client  state
+    2        ann     expired at 5 on n1 n2 n3
+    6        ann     live, with 0 saved replies
+
+    The list on every replica: [a, b]
+    2 requests, 2 copies in the log: 2 executed, 0 replayed, 0 refused.
+    Every rule held.
+
+    """
+  expect_summary(source, summary)
+}
+
+test "a client that was quiet for just under half its timeout keeps its session" with scenarios {
+  source = """
+    clients ann
+    ann append a
+    wait 1042ms # quiet for 999 ms
+    ann append b
+    """
+  summary = """
+    request  edit      in the log     client heard
+    ann#1    append a  executed at 3  added at 0
+    ann#2    append b  executed at 5  added at 1
+
+    session  client  state
+    2        ann     live, with 0 saved replies
+
+    The list on every replica: [a, b]
+    2 requests, 2 copies in the log: 2 executed, 0 replayed, 0 refused.
+    Every rule held.
+
+    """
+  expect_summary(source, summary)
+}
+
+test "a client that was quiet for exactly half its timeout opens a new session" with scenarios {
+  source = """
+    clients ann
+    ann append a
+    wait 1043ms # quiet for 1,000 ms
+    ann append b
+    """
+  summary = """
+    request  edit      in the log     client heard
+    ann#1    append a  executed at 3  added at 0
+    ann#2    append b  executed at 6  added at 1
+
+    session  client  state
+    2        ann     live, with 0 saved replies
+    5        ann     live, with 0 saved replies
+
+    The list on every replica: [a, b]
+    2 requests, 2 copies in the log: 2 executed, 0 replayed, 0 refused.
+    Every rule held.
+
+    """
+  expect_summary(source, summary)
+}
+
+test "an edit that was sent stays in its session, however long its verdict takes" with scenarios {
+  source = """
+    clients ann
+    ann append a
+    settle
+    deafen ann
+    ann append b
+    wait 100ms
+    isolate ann
+    wait 3s
+    settle
+    ann append c
+    """
+  summary = """
+    request  edit      in the log                   client heard
+    ann#1    append a  executed at 3                added at 0
+    ann#2    append b  executed at 5, refused at 7  session expired
+    ann#3    append c  executed at 9                added at 2
+
+    session  client  state
+    2        ann     expired at 6 on n1 n2 n3
+    8        ann     live, with 0 saved replies
+
+    The list on every replica: [a, b, c]
+    3 requests, 4 copies in the log: 3 executed, 0 replayed, 1 refused.
+    Every rule held.
+
+    """
+  expect_summary(source, summary)
+}
