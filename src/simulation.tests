@@ -212,3 +212,76 @@ test "an idle session lasts no longer than its timeout, whoever leads and howeve
   finished = run_quietly(one_client(nodes, seed, steps))
   expect finished.cluster.nodes().all(node => node.machine.sessions.is_empty())
 }
+
+type TimeoutMs = Int where 200 <= it <= 2000
+
+test "with only edits and waits, every edit runs, however long the pauses" (
+  seed: Int,
+  nodes: Few,
+  clients: Few,
+  window: Few,
+  timeout_ms: TimeoutMs,
+) {
+  var rng = random.new(seed), steps = List<Step>()
+  for _ in 0..20 {
+    steps.push(:enqueue(rng.below(clients), :append("tea")))
+
+    // Each pause is near a multiple of half the timeout, where a client's choice is closest.
+    pause_ms = rng.below(4) * timeout_ms / 2 + rng.between(-50, 50)
+    if pause_ms > 0 { steps.push(:wait(1ms * pause_ms)) }
+  }
+
+  setup = cluster.Setup { nodes, clients, window, session_timeout: 1ms * timeout_ms, seed }
+  client_names = List.filled_by(clients, id => "c{id}")
+  finished = run_quietly(Script { setup, client_names, steps })
+  expect finished.audit.requests.all((_, record) => record.received is some(:executed(_)))
+  expect finished.cluster.nodes()[0].machine.items.size == 20
+}
+
+// What can be seen of one client from outside, and so which sessions it may use.
+type Onlooker {
+  timeout: Duration,
+  unfinished: Int = 0,
+  quiet_since: Duration? = none,
+  session: SessionId = 0,  // The latest one that it has used.
+  has_left: Bool = true,   // It may send nothing more in that session.
+  has_heard_expiry: Bool = false,
+}
+
+fn Onlooker.see_edit(edit self, now: Duration) {
+  if @quiet_since.take() is some(since) and now >= since + @timeout / 2 { @has_left = true }
+  @unfinished += 1
+}
+
+fn Onlooker.see_verdict(edit self, now: Duration, verdict: Verdict) {
+  @unfinished -= 1
+  if @unfinished == 0 { @quiet_since = now }
+  if verdict == :refused(:expired) { @has_heard_expiry = true }
+}
+
+fn Onlooker.see_use(edit self, session: SessionId) {
+  if session == @session {
+    expect not @has_left
+  } else {
+    expect session > @session and (@has_left or @has_heard_expiry)
+    self = Onlooker { ..self, session, has_left: false, has_heard_expiry: false }
+  }
+}
+
+test "a client changes session after a long quiet, and otherwise only after an expiry" (
+  seed: Int,
+  window: Few,
+  timeout_ms: TimeoutMs,
+) {
+  chaos = Chaos { seed, window, timeout: 1ms * timeout_ms }
+  var onlookers = List.filled(chaos.clients, Onlooker { timeout: chaos.timeout })
+  _ = run(chaos.script(), (now, event, _) => {
+    match event {
+      :step(:enqueue(client, _)) => onlookers[client].see_edit(now)
+      :received(client, _, verdict) => onlookers[client].see_verdict(now, verdict)
+      :sent(client, _, :request(RequestId { session, .. }, _, _) | :report(session, _)) =>
+        onlookers[client].see_use(session)
+      else => {}
+    }
+  })
+}
