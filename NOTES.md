@@ -2,9 +2,7 @@
 
 ## Open questions about the spec
 - **Is an expired session's *first* try of a request refused too?** Yes. Once a session is gone, the
-  cluster can't tell a first try from a retry, so it refuses both. So even on a healthy cluster, a
-  client that has been quiet for its timeout loses up to a window of new edits. It could instead send
-  keep-alives, or open a new session after a long quiet.
+  cluster can't tell a first try from a retry, so it refuses both.
 - **What does a client do with a refused request?** It reports "session expired", which leaves the
   outcome unknown, and never sends that edit again. It opens a new session for the edits that it
   hasn't sent yet.
@@ -29,12 +27,18 @@
 6. An edit that I was told about is never lost: every replica applies the same log in the same order.
 7. Each of my edits is sent under one id of its own, in a session that I opened, and its verdict goes
    to nobody else.
+8. If my script has only edits and waits, and a timeout of 200 ms or more, every edit runs, however
+   long I pause.
 
 ## Other rules
 - A session's id is the log position that opened it. A repeated open makes a spare session, which
   expires like any other.
 - Any request, retry or receipt that reaches the log keeps its session alive. Clients send nothing
   just to keep one alive.
+- A client is quiet from when it hears a verdict that leaves it no edit, waiting or in flight, until
+  it's given another. After half its timeout or more of that, by simulated time, it opens a new session
+  and never uses the old one again. Its request numbers carry on, and the old session is left to expire.
+- A session that a client has just taken is always used, however slow its reply was.
 - An entry expires sessions before its own command runs, so a retry that's exactly a timeout late is
   refused.
 - A retry is known by its session and number alone. If it carries another edit, that's ignored.

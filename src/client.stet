@@ -38,6 +38,7 @@ pub type Client {
   pending: Map<Int, Pending> = Map(),
   last_number: Int = 0,  // Numbers carry on across sessions, so each names one edit.
   owes_receipt: Bool = false,
+  last_verdict_at: Duration = 0s,
   // Every edit that it was given, and the session of each that has a number, in order. Only the
   // proofs keep these.
   given: ProofOnly<List<Edit>> = proof_only([]),
@@ -55,8 +56,14 @@ pub type Client {
   claim if @link is :closed | :opening(_) { @pending.is_empty() }
 
   // It uses no session but one that it was told of.
-  claim @session >= 0 and if @link is :open | :ending { @session > 0 }
+  claim @session >= 0 and if @is_in_session() { @session > 0 }
   claim every method except [receive] { @session == old @session }
+
+  // It never goes back to a session that it has left.
+  claim every method {
+    @session > old @session
+      or @session == old @session and if @is_in_session() { (old self).is_in_session() }
+  }
 
   // A number never gets another edit or another session.
   claim every method except [enqueue] { @given == old @given }
@@ -74,8 +81,12 @@ pub fn Client.new(cluster_size: Size, window: Window, session_timeout: Duration)
   Client { window, session_timeout, search: Search { cluster_size } }
 }
 
-pub fn Client.enqueue(edit self, take change: Edit) {
+pub fn Client.enqueue(edit self, now: Duration, take change: Edit) {
   claim @given == old @given + [change]
+
+  // After a long quiet, its session might expire before the edit got there.
+  is_quiet = @unfinished() == 0
+  if is_quiet and (now - @last_verdict_at) * 2 >= @session_timeout { @link = :closed }
 
   @given = proof_only(@given + [change])
   @unsent.push_back(change)
@@ -132,7 +143,13 @@ pub fn Client.tick(edit self, elapsed: Duration, edit effects: List<Effect>) {
   if @pending.is_empty() { @owes_receipt = false }
 }
 
-pub fn Client.receive(edit self, from: NodeId, reply: Reply, edit effects: List<Effect>) {
+pub fn Client.receive(
+  edit self,
+  now: Duration,
+  from: NodeId,
+  reply: Reply,
+  edit effects: List<Effect>,
+) {
   // It stops waiting for a request just when it passes on a verdict for that request's own id.
   claim if reply is :done(:decided(id, verdict)) and (old self).awaits(id) {
     identical(effects, old effects + [:received(id, verdict)]) and every number: Int {
@@ -160,12 +177,15 @@ pub fn Client.receive(edit self, from: NodeId, reply: Reply, edit effects: List<
     :done(:decided(id, verdict)) => if id.session == @session and @pending.has(id.number) {
       @pending.swap_remove(id.number)
       @owes_receipt = true
+      @last_verdict_at = now
       if verdict is :refused(:expired) { @link = :ending }
       effects.push(:received(id, verdict))
     }
     :done(:ticked | :reported) => {}
   }
 }
+
+spec fn Client.is_in_session(self) -> Bool { @link is :open | :ending }
 
 spec fn Client.awaits(self, id: RequestId) -> Bool {
   @pending.has(id.number) and @sent_in.get(id.number - 1) == id.session
@@ -177,12 +197,12 @@ spec fn Client.may_send(self, effect: Effect) -> Bool {
   match effect {
     :send(_, :open(timeout)) => timeout == @session_timeout
     :send(_, :request(id, change, receipt)) => id.session == @session
-      and @session > 0
+      and @is_in_session()
       and @awaits(id)
       and @given.get(id.number - 1) == change
       and @is_true(receipt)
     :send(_, :report(session, receipt)) =>
-      session == @session and @session > 0 and @is_true(receipt)
+      session == @session and @is_in_session() and @is_true(receipt)
     :send(_, :tick) | :received(_, _) => false
   }
 }

@@ -4,9 +4,9 @@ fn Client.after(edit self, elapsed: Duration) -> List<Effect> {
   effects
 }
 
-fn Client.hear(edit self, reply: Reply, from: NodeId = 0) -> List<Effect> {
+fn Client.hear(edit self, reply: Reply, from: NodeId = 0, now: Duration = 0s) -> List<Effect> {
   var effects = List<Effect>()
-  @receive(from, reply, edit effects)
+  @receive(now, from, reply, edit effects)
   effects
 }
 
@@ -22,7 +22,7 @@ fn request(to: NodeId, number: Int, through: Int, missing: [Int], session: Int =
 // A client with a window of two, which has sent the first two of its three edits in session 5.
 fn busy_client() -> Client {
   var client = Client(3, 2, 10s)
-  for number in 1..=3 { client.enqueue(:remove(number)) }
+  for number in 1..=3 { client.enqueue(0s, :remove(number)) }
   expect client.after(1ms) == [:send(0, :open(10s))]
   _ = client.hear(:done(:opened(5)))
   expect client.after(1ms) == [request(0, 1, 2, [1, 2]), request(0, 2, 2, [1, 2])]
@@ -72,4 +72,39 @@ test "after an expiry, only the edits that were never sent move to a new session
   expect client.after(1ms).is_empty()
   _ = client.hear(:done(:opened(9)))
   expect client.after(1ms) == [request(1, 3, 3, [3], session: 9)]
+}
+
+// A client that heard the verdict of its one edit in session 5 at 1 s, and has reported it.
+fn quiet_client(timeout: Duration) -> Client {
+  var client = Client(3, 2, timeout)
+  client.enqueue(0s, :remove(1))
+  _ = client.after(1ms)
+  _ = client.hear(:done(:opened(5)))
+  _ = client.after(1ms)
+  _ = client.hear(decided(1), now: 1s)
+  expect client.after(1ms).size == 1 and client.is_idle()
+  client
+}
+
+test "half of a timeout isn't rounded down" {
+  var client = quiet_client(2001us)
+  client.enqueue(1001ms, :remove(2))
+  expect client.after(1ms) == [request(0, 2, 2, [2])]
+}
+
+test "no reply that a quiet client gets makes its quiet any shorter" {
+  var client = quiet_client(10s)
+  _ = client.hear(each(decided(1), :done(:reported), :redirect(0)), now: 5s)
+  client.enqueue(6s, :remove(2))
+  expect client.after(1ms) == [:send(0, :open(10s))]
+}
+
+test "an edit that's given just after a slow open doesn't make the client open again" {
+  var client = quiet_client(10s)
+  client.enqueue(6s, :remove(2))
+  _ = client.after(1ms)
+  _ = client.hear(:done(:opened(9)), now: 1h)
+  client.enqueue(1h, :remove(3))
+  expect client.after(1ms)
+    == [request(0, 2, 3, [2, 3], session: 9), request(0, 3, 3, [2, 3], session: 9)]
 }

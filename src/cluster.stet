@@ -115,7 +115,7 @@ pub fn Cluster.leader(self) -> NodeId? {
 pub fn Cluster.play<E>(edit self, step: Step, observe: fn(Duration, Event) fails E) {
   observe(@now, :step(step))
   match step {
-    :enqueue(id, change) => @clients[id].enqueue(change)
+    :enqueue(id, change) => @clients[id].enqueue(@now, change)
     :wait(duration) => {
       end = @now + duration
       while @now < end { @advance(observe) }
@@ -196,7 +196,7 @@ fn Cluster.deliver(edit self, take packet: Packet<Payload>) {
       @run_node(to, :submit(from, command, @clock(to)))
     (:node(from), :client(to), :reply(reply)) => {
       var effects = List<client.Effect>()
-      @clients[to].receive(from, reply, edit effects)
+      @clients[to].receive(@now, from, reply, edit effects)
       @carry_out(to, effects)
     }
     else => panic("a message went to the wrong kind of party")

@@ -128,6 +128,7 @@ test "a leader's clock that's set back and then put right expires no session" {
 
 test "an idle session expires while leaders whose clocks are behind take turns" {
   var steps: List<Step> = [:shift_clock(1, -1h), :shift_clock(2, -1h)]
+  steps += [:fault(:isolate(ann)), :enqueue(0, :append("tea"))]
   for turn in 0..6 { steps += [:elect(1 + turn % 2), :wait(1500ms)] }
-  expect run(steps + [:enqueue(0, :append("tea"))]) == ([:refused(:expired)], ["milk"])
+  expect run(steps) == ([:refused(:expired)], ["milk"])
 }
