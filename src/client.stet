@@ -54,6 +54,7 @@ pub type Client {
   }
 
   claim if @link is :closed | :opening(_) { @pending.is_empty() }
+  claim if @is_opening() { not @unsent.is_empty() }
 
   // It uses no session but one that it was told of.
   claim @session >= 0 and if @is_in_session() { @session > 0 }
@@ -185,6 +186,8 @@ pub fn Client.receive(
   }
 }
 
+pub spec fn Client.is_opening(self) -> Bool { @link is :opening(_) }
+
 spec fn Client.is_in_session(self) -> Bool { @link is :open | :ending }
 
 spec fn Client.awaits(self, id: RequestId) -> Bool {
@@ -195,7 +198,7 @@ spec fn Client.awaits(self, id: RequestId) -> Bool {
 // receipt covers just the requests that have had a verdict.
 spec fn Client.may_send(self, effect: Effect) -> Bool {
   match effect {
-    :send(_, :open(timeout)) => timeout == @session_timeout
+    :send(_, :open(timeout)) => timeout == @session_timeout and @is_opening()
     :send(_, :request(id, change, receipt)) => id.session == @session
       and @is_in_session()
       and @awaits(id)

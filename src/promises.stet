@@ -1,8 +1,10 @@
 // What a client is promised, stated over a whole log and not one entry at a time. Each function
 // plays out a story for any state and any entries, and is proved to return true. The program never
 // calls them.
+import ./client { Client, Effect }
 import ./edits { Edit }
 import ./machine { Command, Machine, RequestId }
+import ./node { NodeId, Reply }
 import ./receipts { Receipt }
 
 // Once a request has run, no later copy of it changes the list, and any answer that a copy gets is
@@ -56,4 +58,43 @@ pub fn expiry_is_final(
   before = copy machine.items
   outcome = machine.apply(stamp, :request(id, change, receipt)).outcome
   outcome == :decided(id, :refused(:expired)) and machine.items == before
+}
+
+// All that can happen to a client.
+pub type Input = enqueue(Duration, Edit) | tick(Duration) | receive(Duration, NodeId, Reply)
+
+// The reply to an open gives its client a session just if it has taken none since it sent that
+// open, whatever else came between.
+pub fn only_a_current_open_gives_a_session(
+  take sender: Client,
+  elapsed: Duration,
+  which: Size,
+  between: [Input],
+  take machine: Machine,
+  stamp: Moment,
+  arrival: Duration,
+  leader: NodeId,
+) -> Bool {
+  require machine.position >= sender.session  // Its session is in the log before it sends the open.
+  claim result
+
+  var sent = List<Effect>(), effects = List<Effect>()
+  sender.tick(elapsed, edit sent)
+  some(:send(_, command)) = sent.get(which) else return true
+  if command is not :open(_) { return true }
+
+  when_sent = sender.session
+  for input in between {
+    invariant sender.session > when_sent or sender.session == when_sent and sender.is_opening()
+
+    match input {
+      :enqueue(now, change) => sender.enqueue(now, change)
+      :tick(time) => sender.tick(time, edit effects)
+      :receive(now, from, reply) => sender.receive(now, from, reply, edit effects)
+    }
+  }
+
+  latest = sender.session
+  sender.receive(arrival, leader, :done(machine.apply(stamp, command).outcome), edit effects)
+  sender.session == if latest == when_sent { machine.position } else { latest }
 }
