@@ -11,9 +11,6 @@
 - **Should a leader that hears nothing step down?** It doesn't. After `deafen n1`, its heartbeats hold
   off an election, so nothing runs until `heal`, and sessions may expire meanwhile. Stepping down would
   mend that, but would halt a cluster whose followers are only slow, which now carries on.
-- **Should a client tell the reply to its latest open from a late one?** It can't. If the reply for a
-  spare session arrives while it's opening another, it takes the spare, and if that has expired, up to
-  a window of edits is refused. To mend that, each open would have to carry a number.
 - **Should sizes and durations have limits?** The spec gives none, so there are none. An absurd
   `--clients`, `--nodes` or `--requests` runs out of memory, and `delay ann 1y` takes about an hour.
 
@@ -29,6 +26,7 @@
    to nobody else.
 8. If my script has only edits and waits, and a timeout of 200 ms or more, every edit runs, however
    long I pause.
+9. A reply to an open from before I took my last session never gives me a session.
 
 ## Other rules
 - A session's id is the log position that opened it. A repeated open makes a spare session, which
@@ -38,7 +36,8 @@
 - A client is quiet from when it hears a verdict that leaves it no edit, waiting or in flight, until
   it's given another. After half its timeout or more of that, by simulated time, it opens a new session
   and never uses the old one again. Its request numbers carry on, and the old session is left to expire.
-- A session that a client has just taken is always used, however slow its reply was.
+- A client takes the first reply to any of the opens that it has sent since it last took a session. It
+  always uses that session, however slow the reply was.
 - An entry expires sessions before its own command runs, so a retry that's exactly a timeout late is
   refused.
 - A retry is known by its session and number alone. If it carries another edit, that's ignored.

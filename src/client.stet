@@ -109,7 +109,7 @@ pub fn Client.tick(edit self, elapsed: Duration, edit effects: List<Effect>) {
 
   if edit @link is :opening(attempt) {
     if attempt.renew_if_due(elapsed, edit @search) {
-      effects.push(:send(@search.target, :open(@session_timeout)))
+      effects.push(:send(@search.target, :open(@session_timeout, @session)))
     }
   }
 
@@ -117,7 +117,7 @@ pub fn Client.tick(edit self, elapsed: Duration, edit effects: List<Effect>) {
   if @link is :ending and @pending.is_empty() { @link = :closed }
   if @link is :closed and not @unsent.is_empty() {
     @link = :opening(Attempt { node: @search.target })
-    effects.push(:send(@search.target, :open(@session_timeout)))
+    effects.push(:send(@search.target, :open(@session_timeout, @session)))
   }
 
   var due = List<Int>()
@@ -162,7 +162,7 @@ pub fn Client.receive(
   }
 
   claim @last_number == old @last_number
-  claim @session == old @session or reply == :done(:opened(@session))
+  claim @session == old @session or reply == :done(:opened(@session, old @session))
 
   match reply {
     :redirect(leader) => {
@@ -170,10 +170,12 @@ pub fn Client.receive(
       if edit @link is :opening(attempt) { attempt.hurry_if_sent_to(from) }
       for _, edit request in @pending { request.attempt.hurry_if_sent_to(from) }
     }
-    // A repeated open makes a spare session, whose reply is ignored unless the client needs one.
-    :done(:opened(session)) => if @link is :opening(_) and session > @session {
-      @session = session
-      @link = :open
+    // A repeated open makes a spare session, which may have expired by the time its reply arrives.
+    :done(:opened(session, previous)) => {
+      if @link is :opening(_) and previous == @session and session > @session {
+        @session = session
+        @link = :open
+      }
     }
     :done(:decided(id, verdict)) => if id.session == @session and @pending.has(id.number) {
       @pending.swap_remove(id.number)
@@ -198,7 +200,8 @@ spec fn Client.awaits(self, id: RequestId) -> Bool {
 // receipt covers just the requests that have had a verdict.
 spec fn Client.may_send(self, effect: Effect) -> Bool {
   match effect {
-    :send(_, :open(timeout)) => timeout == @session_timeout and @is_opening()
+    :send(_, :open(timeout, previous)) =>
+      timeout == @session_timeout and previous == @session and @is_opening()
     :send(_, :request(id, change, receipt)) => id.session == @session
       and @is_in_session()
       and @awaits(id)

@@ -70,7 +70,7 @@ pub type Cluster {
 
   // A client's session is one that its own entry in the agreed log opened.
   claim every id, client in @clients {
-    client.session == 0 or @replicas.has_answered(id, :opened(client.session))
+    client.session == 0 or @replicas.has_opened(id, client.session)
   }
 
 pub proof fn no_session_is_shared(cluster: Cluster, a: ClientId, b: ClientId) {

@@ -10,8 +10,10 @@ pub data RequestId { session: SessionId, number: Int }
 
 // A receipt is as large as its client's window, so the copies of a command share it.
 pub type Command =
-  | tick            // Only carries a timestamp, so that sessions expire while the log is quiet.
-  | open(Duration)  // The session's timeout is in the log, so that replicas can't disagree on it.
+  | tick  // Only carries a timestamp, so that sessions expire while the log is quiet.
+  // The timeout is in the log, so that replicas can't disagree on it. `previous` is the client's
+  // latest session, or 0. It comes back in the reply, so that the client can tell a late one.
+  | open(timeout: Duration, previous: SessionId)
   | request(RequestId, Edit, Frozen<Receipt>)
   | report(SessionId, Frozen<Receipt>)  // For a client that has no request to carry its receipt.
 
@@ -21,7 +23,11 @@ pub type Refusal =
   | expired           // The session isn't in the table.
   | already_received  // The client has said that it has the reply, so this is a late copy.
 
-pub type Outcome = ticked | opened(SessionId) | decided(RequestId, Verdict) | reported
+pub type Outcome =
+  | ticked
+  | opened(session: SessionId, previous: SessionId)
+  | decided(RequestId, Verdict)
+  | reported
 
 // What one entry did. Sessions expire first, and then the entry's command runs.
 pub data Applied {
@@ -66,7 +72,7 @@ pub fn Machine.apply(edit self, stamp: Moment, command: Command) -> Applied {
 
   // Only a request gets a verdict, and only an open is told of a session.
   claim (result.outcome is :decided(_, _)) == (command is :request(_, _, _))
-  claim (result.outcome is :opened(_)) == (command is :open(_))
+  claim (result.outcome is :opened(_, _)) == (command is :open(_, _))
 
   // The list changes only when a request runs, and then it's for the first time.
   claim if result.outcome is :decided(id, :executed(answer)) {
@@ -102,11 +108,11 @@ pub fn Machine.apply(edit self, stamp: Moment, command: Command) -> Applied {
 
   // A new session has a new id, so one that has expired never comes back.
   claim every id, _ in @sessions {
-    (old @sessions).has(id) or id == @position and command is :open(_)
+    (old @sessions).has(id) or id == @position and command is :open(_, _)
   }
 
-  claim if command is :open(timeout) {
-    result.outcome == :opened(@position)
+  claim if command is :open(timeout, previous) {
+    result.outcome == :opened(@position, previous)
       and @sessions.get(@position) == Session { timeout, last_heard: @time }
   }
 
@@ -136,9 +142,9 @@ pub fn Machine.apply(edit self, stamp: Moment, command: Command) -> Applied {
   var freed = List<RequestId>()
   outcome: Outcome = match command {
     :tick => :ticked
-    :open(timeout) => {
+    :open(timeout, previous) => {
       @sessions[@position] = Session { timeout, last_heard: @time }
-      :opened(@position)
+      :opened(@position, previous)
     }
     :request(id, change, receipt) => {
       var verdict: Verdict = :refused(:expired)

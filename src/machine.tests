@@ -22,7 +22,7 @@ fn Machine.verdict(edit self, command: Command, time: Duration = 0s) -> Verdict 
 
 fn with_one_session() -> Machine {
   var machine = Machine()
-  _ = machine.apply(at(0s), :open(10s))
+  _ = machine.apply(at(0s), :open(10s, 0))
   machine
 }
 
@@ -37,7 +37,7 @@ test "a retry gets the original answer, though the list has moved on" {
 
 test "each session has its own request numbers" {
   var machine = with_one_session()
-  expect machine.apply(at(0s), :open(10s)).outcome == :opened(2)
+  expect machine.apply(at(0s), :open(10s, 0)).outcome == :opened(2, 0)
   expect machine.verdict(request(1, 1, :append("milk"))) == :executed(:added(0))
   expect machine.verdict(request(2, 1, :append("milk"))) == :executed(:added(1))
 }
@@ -105,6 +105,6 @@ test "a timestamp from the past doesn't shorten a session's life" {
 test "a late copy of an open doesn't bring an expired session back" {
   var machine = with_one_session()
   _ = machine.verdict(request(1, 1, :append("milk")))
-  expect machine.apply(at(10s), :open(10s)) == Applied { expired: [1], outcome: :opened(3) }
+  expect machine.apply(at(10s), :open(10s, 0)) == Applied { expired: [1], outcome: :opened(3, 0) }
   expect machine.verdict(request(1, 1, :append("milk")), time: 10s) == :refused(:expired)
 }

@@ -59,7 +59,7 @@ pub proof fn position_is_size(log: [Entry]) {
   decreases log.size
   claim if replay(log) is some(replayed) {
     replayed.machine.position == log.size
-      and if replayed.last?.outcome is some(:opened(session)) { session == log.size }
+      and if replayed.last?.outcome is some(:opened(session, _)) { session == log.size }
   }
 
   if log.size > 0 { position_is_size(log[..log.size - 1]) }

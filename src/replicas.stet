@@ -65,6 +65,12 @@ pub spec fn Replicas.has_answered(self, client: ClientId, outcome: Outcome) -> B
   raft.tells_of(@agreed(), @agreed().size, :reply(client, :done(outcome)))
 }
 
+pub spec fn Replicas.has_opened(self, client: ClientId, session: SessionId) -> Bool {
+  any outcome: Outcome {
+    @has_answered(client, outcome) and outcome is :opened(opened, _) and opened == session
+  }
+}
+
 // Has one node act, and returns what it asks its driver to do.
 pub fn Replicas.act(edit self, id: NodeId, take action: Action) -> List<Effect> {
   require id < @nodes.size
@@ -197,13 +203,15 @@ pub proof fn a_session_has_one_client(
   b: ClientId,
   session: SessionId,
 ) {
-  require replicas.has_answered(a, :opened(session)), replicas.has_answered(b, :opened(session))
+  require replicas.has_opened(a, session), replicas.has_opened(b, session)
   claim a == b
 
   log = replicas.agreed()
   prove every position in 1..=log.size {
-    every client: ClientId {
-      if raft.answers(log[..position], client, :opened(session)) { position == session }
+    every client: ClientId, outcome: Outcome {
+      if raft.answers(log[..position], client, outcome) and outcome is :opened(opened, _) {
+        position == opened
+      }
     }
   } by {
     replays.position_is_size(log[..position])

@@ -29,9 +29,9 @@ fn Model.is_live(self, session: SessionId, now: Moment) -> Bool {
 fn Model.apply(edit self, position: Int, now: Moment, command: Command) -> Outcome {
   match command {
     :tick => :ticked
-    :open(_) => {
+    :open(_, previous) => {
       @heard.push((position, now))
-      :opened(position)
+      :opened(position, previous)
     }
     :report(session, receipt) => {
       @hear(session, now, receipt.through, receipt.missing)
@@ -87,7 +87,7 @@ test "every verdict and expiry matches a model that forgets nothing" (
     expect applied.expired.sorted() == live.filter(id => not model.is_live(id, entry.stamp))
     live.retain(id => model.is_live(id, entry.stamp))
     expect applied.outcome == model.apply(index + 1, entry.stamp, entry.command)
-    if entry.command is :open(_) { live.push(index + 1) }
+    if entry.command is :open(_, _) { live.push(index + 1) }
   }
 
   for node in finished.cluster.nodes() {

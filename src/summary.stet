@@ -46,7 +46,7 @@ fn history(record: Record) -> Text {
 fn sessions(audit: Audit, state: Machine, names: [Text]) -> Text {
   var rows: List<List<Text>> = [["session", "client", "state"]]
   for (entry, applied) in audit.log {
-    if applied.outcome is :opened(id) and entry.client is some(client) {
+    if applied.outcome is :opened(id, _) and entry.client is some(client) {
       rows.push(["{id}", names[client], session_state(audit, state, id)])
     }
   }

@@ -36,7 +36,7 @@ fn has_expired_on(audit: Audit, session: SessionId, node: NodeId) -> Bool {
 fn sending(command: Command, audit: Audit) -> Text {
   match command {
     :tick => panic("only a leader makes a tick")
-    :open(_) => "sends open"
+    :open(_, _) => "sends open"
     :report(_, _) => "sends a receipt"
     :request(id, _, _) => "{if audit.requests.has(id) { "resends" } else { "sends" }} #{id.number}"
   }
@@ -45,7 +45,7 @@ fn sending(command: Command, audit: Audit) -> Text {
 fn entry_text(entry: Entry, applied: Applied, names: [Text]) -> Text {
   client: ClientId = entry.client else return "tick"
   text = match (entry.command, applied.outcome) {
-    (_, :opened(session)) => "{names[client]} opens session {session}"
+    (_, :opened(session, _)) => "{names[client]} opens session {session}"
     (:request(_, change, _), :decided(id, verdict)) => {
       request = "{words.request(names, client, id.number)} {words.change(change)}"
       "{request}: {words.verdict_kind(verdict).upper_ascii()}, {words.verdict_detail(verdict)}"
