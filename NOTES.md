@@ -1,18 +1,7 @@
 # Notes
 
 ## Open questions about the spec
-- **Is an expired session's *first* try of a request refused too?** Yes. Once a session is gone, the
-  cluster can't tell a first try from a retry, so it refuses both.
-- **What does a client do with a refused request?** It reports "session expired", which leaves the
-  outcome unknown, and never sends that edit again. It opens a new session for the edits that it
-  hasn't sent yet.
-- **Do a client's requests run in the order that it sent them?** Not those that are in flight
-  together: they run in the order that they reach the log. A window of 1 keeps them in order.
-- **Should a leader that hears nothing step down?** It doesn't. After `deafen n1`, its heartbeats hold
-  off an election, so nothing runs until `heal`, and sessions may expire meanwhile. Stepping down would
-  mend that, but would halt a cluster whose followers are only slow, which now carries on.
-- **Should sizes and durations have limits?** The spec gives none, so there are none. An absurd
-  `--clients`, `--nodes` or `--requests` runs out of memory, and `delay ann 1y` takes about an hour.
+None.
 
 ## Rules that must always hold
 1. My request changes the list at most once, however often I retry it and whoever leads.
@@ -23,7 +12,7 @@
 5. Once my session has expired, its requests are refused, and are never run as new.
 6. An edit that I was told about is never lost: every replica applies the same log in the same order.
 7. Each of my edits is sent under one id of its own, in a session that I opened, and its verdict goes
-   to nobody else.
+   to nobody else. An edit that I've sent stays in its session.
 8. If my script has only edits and waits, and a timeout of 200 ms or more, every edit runs, however
    long I pause.
 9. A reply to an open from before I took my last session never gives me a session.
@@ -40,15 +29,23 @@
   always uses that session, however slow the reply was.
 - An entry expires sessions before its own command runs, so a retry that's exactly a timeout late is
   refused.
+- The cluster refuses every request of an expired session, even a first try.
+- A client never sends a refused edit again. It reports "session expired", which leaves the outcome
+  unknown, and opens a new session for the edits that it hasn't sent yet.
+- Requests that are in flight together run in the order that they reach the log. A window of 1 keeps
+  them in order.
 - A retry is known by its session and number alone. If it carries another edit, that's ignored.
 - An edit whose index is out of range counts as executed, and that answer is replayed like any other.
 - Only the leader that took a request replies to it. A client retries at once if it's redirected.
   Otherwise it retries after 300 ms, at each node in turn, wherever it was redirected in between.
 - A client that has nothing more to send reports its last replies once. If that's lost, they're kept
   until its next request or its session's expiry.
+- A leader that hears nothing doesn't step down.
 - The log's time never goes back. A leader whose clock is fast expires sessions early. One whose
   clock is behind the log carries on from the last timestamp, by the time that has passed since. If it
   has restarted, it counts only from when it applied that entry again.
 - Time passes in whole milliseconds, so each `wait` is rounded up to one.
 - A cluster is called stuck if it makes no progress for 60 simulated seconds after its faults end.
-- A script's clock shifts may add up to 10,000 years, which keeps timestamps in their range.
+- A script's clock shifts may add up to 10,000 years, which keeps timestamps in their range. Other
+  sizes and durations have no limits: an absurd `--clients`, `--nodes` or `--requests` runs out of
+  memory, and `delay ann 1y` takes about an hour.

@@ -40,6 +40,19 @@ examples/late-copy.txt show the two kinds of refusal.
 The exit code is 0 if every rule held, 1 if one was broken or the cluster got stuck, 2 for a bad
 script or option, 3 if output was lost, 102 if memory ran out, and 141 if its reader closed the pipe.
 
+## When a first try can be refused
+
+A client that has had no edit waiting or in flight for half its timeout opens a new session for its next
+one. So if a script has only edits and waits, and a timeout of 200 ms or more, every edit runs. But the
+cluster can't tell a first try from a retry, and still refuses one whose session has expired by the time
+that it reaches the log. That can happen when:
+
+- a fault holds up the edit, or those ahead of it in the client's window
+- the client's last verdict was slow to arrive, since its quiet counts only from when it heard that
+- the reply to its open was slow, or the timeout is tiny, since it always uses a session that it has
+  just taken
+- a leader's clock is fast, which expires sessions early
+
 ## Scripts
 
 A script has its settings first, and then one step on each line. A word that begins with `#` starts a
@@ -60,6 +73,9 @@ comment. The nodes are n1, n2 and so on. Every run begins by electing n1, and en
 | `heal` | Ends every `isolate`, `deafen`, `delay` and `partition`. |
 | `loss 10`, `repeat 10` | That percentage of messages is lost, or arrives again up to 3 s later. |
 | `settle` | Ends all network faults, restarts what's down, and waits until every request has a verdict and every replica has caught up. |
+
+**`deafen` on the leader can stop all work until `heal`.** It doesn't step down, and its heartbeats hold
+off an election. Sessions may expire because of that wait.
 
 Logs are never compacted, so memory grows with the run, and a restart takes longer as it goes on.
 100,000 requests take about 3 s and 200 MB. Time grows faster than that, as an insert or a remove
@@ -93,9 +109,12 @@ src/promises.stet and src/replay.stet):
 - From then on, its requests are refused and change nothing.
 - A request is refused only if its session is gone or a receipt covers it.
 
-**Proved of a client,** whatever it's told (src/client.stet):
+**Proved of a client,** whatever it's told (src/client.stet and src/promises.stet):
 - Its nth edit is only ever sent as request number n, and always in the same session.
-- It sends requests and receipts only in the latest session that it has taken from a reply.
+- It sends requests and receipts only in the latest session that it has taken from a reply, and
+  never goes back to one that it has left.
+- The session table's reply to an open gives it a session just if it has taken none since it sent that
+  open.
 - It passes on at most one verdict for a request, and sends that request no more after that.
 - A receipt that it sends covers just the requests whose verdicts it has passed on.
 
@@ -116,11 +135,12 @@ id and runs at most once, that replays match, that sessions expire neither early
 timestamps, and that their requests are then refused.
 
 **Only tested:** that a leader is elected and every request gets a verdict once the faults end, or
-while just a minority of the nodes is down, isolated or partitioned off; that the log's time is never
-ahead of the fastest that any clock has been, and that slow clocks don't hold it back; that a quiet
-cluster still expires its sessions, and keeps at most a window of replies for each; and the audit
-itself, the scripts, the trace and the summary. Whole runs are compared with a plain model that forgets
-nothing.
+while just a minority of the nodes is down, isolated or partitioned off; that a client leaves its
+session after a quiet of half its timeout, and keeps it after a shorter one; that a script of only
+edits and waits, with a timeout of 200 ms or more, runs every edit; that the log's time is never ahead
+of the fastest that any clock has been, and that slow clocks don't hold it back; that a quiet cluster
+still expires its sessions, and keeps at most a window of replies for each; and the audit itself, the
+scripts, the trace and the summary. Whole runs are compared with a plain model that forgets nothing.
 
 ## The code
 

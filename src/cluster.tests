@@ -132,3 +132,13 @@ test "an idle session expires while leaders whose clocks are behind take turns" 
   for turn in 0..6 { steps += [:elect(1 + turn % 2), :wait(1500ms)] }
   expect run(steps) == ([:refused(:expired)], ["milk"])
 }
+
+test "a first try is still refused if it's held up, or if its leader's clock is fast" {
+  trouble = each(Step.fault(:isolate(ann)), Step.shift_clock(0, 1h))
+  expect run([trouble, :enqueue(0, :append("tea")), :wait(3s)]) == ([:refused(:expired)], ["milk"])
+}
+
+test "a leader that hears nothing holds up all work" {
+  expect run([:fault(:deafen(:node(0))), :enqueue(0, :append("tea")), :wait(10s)])
+    == ([:refused(:expired)], ["milk"])
+}
