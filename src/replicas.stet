@@ -65,6 +65,7 @@ pub spec fn Replicas.has_answered(self, client: ClientId, outcome: Outcome) -> B
   raft.tells_of(@agreed(), @agreed().size, :reply(client, :done(outcome)))
 }
 
+// Whether an entry from this client in the agreed log opened this session.
 pub spec fn Replicas.has_opened(self, client: ClientId, session: SessionId) -> Bool {
   any outcome: Outcome {
     @has_answered(client, outcome) and outcome is :opened(opened, _) and opened == session
@@ -118,6 +119,7 @@ pub fn Replicas.act(edit self, id: NodeId, take action: Action) -> List<Effect> 
     if effect is :send(to, message) { @past.after(step).backs(Letter { from: id, to, message }) }
   } by {
     if effect is :send(to, message) {
+      // The history after a step backs each message that the step may send.
       agreement.sends_are_backed(@past, step, Letter { from: id, to, message })
     }
   }

@@ -275,7 +275,6 @@ proof fn newer_log_holds_slot(past: Copies, log: [Entry], term: Int, slot: LogEn
 
   last_term = raft.log_end(log).term
   leaders = past.logs.of(last_term)
-  prove log.size > 0 and agree(log, leaders, log.size)
 
   // Terms never fall, so a slot past this log's end would be newer than the log.
   if slot.position > log.size {

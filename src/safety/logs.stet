@@ -138,6 +138,7 @@ pub proof fn follower_copies_leader(past: Logs, step: Step, append: Append) {
   prove every at in 0..min(step.before.log.size, leaders.size) {
     if step.before.log[at].term == leaders[at].term { agree(step.before.log, leaders, at + 1) }
   } by {
+    // Two logs that have the same term at a position are the same up to there.
     logs_match(past, step.before.log, step.before.term, leaders, step.after.term, at + 1)
   }
 }
