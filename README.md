@@ -113,8 +113,8 @@ src/promises.stet and src/replay.stet):
 - Its nth edit is only ever sent as request number n, and always in the same session.
 - It sends requests and receipts only in the latest session that it has taken from a reply, and
   never goes back to one that it has left.
-- The session table's reply to an open gives it a session just if it has taken none since it sent that
-  open.
+- The reply to an open from before it took its last session never gives it a session. It takes the
+  first reply to a later open, if that session is newer than its last.
 - It passes on at most one verdict for a request, and sends that request no more after that.
 - A receipt that it sends covers just the requests whose verdicts it has passed on.
 

@@ -64,7 +64,7 @@ pub fn expiry_is_final(
 pub type Input = enqueue(Duration, Edit) | tick(Duration) | receive(Duration, NodeId, Reply)
 
 // The reply to an open gives its client a session just if it has taken none since it sent that
-// open, whatever else came between.
+// open, and the session is newer than its last, whatever else came between.
 pub fn only_a_current_open_gives_a_session(
   take sender: Client,
   elapsed: Duration,
@@ -75,7 +75,6 @@ pub fn only_a_current_open_gives_a_session(
   arrival: Duration,
   leader: NodeId,
 ) -> Bool {
-  require machine.position >= sender.session  // Its session is in the log before it sends the open.
   claim result
 
   var sent = List<Effect>(), effects = List<Effect>()
@@ -96,5 +95,6 @@ pub fn only_a_current_open_gives_a_session(
 
   latest = sender.session
   sender.receive(arrival, leader, :done(machine.apply(stamp, command).outcome), edit effects)
-  sender.session == if latest == when_sent { machine.position } else { latest }
+  should_take = latest == when_sent and machine.position > latest
+  sender.session == if should_take { machine.position } else { latest }
 }
