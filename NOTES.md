@@ -16,6 +16,10 @@ None.
 8. If my script has only edits and waits, and a timeout of 200 ms or more, every edit runs, however
    long I pause.
 9. A reply to an open from before I took my last session never gives me a session.
+10. If I'm ordered, those of my edits that run do so in the order that I gave them, whoever leads.
+11. A held edit runs at most once, at the same position on every replica, and never after its session
+    has expired.
+12. No edit stays held once all the earlier ones of its session have run.
 
 ## Other rules
 - A session's id is the log position that opened it. A repeated open makes a spare session, which
@@ -32,12 +36,20 @@ None.
 - The cluster refuses every request of an expired session, even a first try.
 - A client never sends a refused edit again. It reports "session expired", which leaves the outcome
   unknown, and opens a new session for the edits that it hasn't sent yet.
-- Requests that are in flight together run in the order that they reach the log. A window of 1 keeps
-  them in order.
-- A retry is known by its session and number alone. If it carries another edit, that's ignored.
+- Unless their client is ordered, requests that are in flight together run in the order that they reach
+  the log. A window of 1 keeps them in order.
+- An ordered client's open names the number of its next request, and the session's order starts there.
+  Nothing waits for an earlier session or another client.
+- A held copy gets no reply, so its client goes on retrying it. It keeps its session alive, and its
+  receipt counts. Nobody is told of a dropped request until a retry of it is refused.
+- In the trace, an entry's line comes first, then the requests that it released, and then any expiries.
+- A retry is known by its session and number alone. If it carries another edit, that's ignored, even
+  while the first copy is held.
 - An edit whose index is out of range counts as executed, and that answer is replayed like any other.
-- Only the leader that took a request replies to it. A client retries at once if it's redirected.
-  Otherwise it retries after 300 ms, at each node in turn, wherever it was redirected in between.
+- Only the leader that took an entry replies to it, and to the held requests that it releases, whoever
+  took those.
+- A client retries at once if it's redirected. Otherwise it retries after 300 ms, at each node in turn,
+  wherever it was redirected in between.
 - A client that has nothing more to send reports its last replies once. If that's lost, they're kept
   until its next request or its session's expiry.
 - A leader that hears nothing doesn't step down.
