@@ -60,7 +60,7 @@ pub fn Audit.observe(edit self, event: Event) {
     :elected(node, term) => check(@leaders.get_or_insert(term, node) == node, :one_leader)
     :sent(client, _, command) => {
       match command {
-        :tick | :open(_, _) => {}
+        :tick | :open(_, _, _) => {}
         :request(id, change, _) => @add_request(client, id, change)
         :report(session, _) => @check_owner(client, session)
       }
@@ -115,7 +115,7 @@ fn Audit.add_request(edit self, client: ClientId, id: RequestId, change: Edit) {
 
 fn Audit.check_owner(self, client: ClientId, session: SessionId) {
   (entry, _) = @log.get(session - 1) else fail Rule.own_session
-  check(entry.command is :open(_, _) and entry.client == client, :own_session)
+  check(entry.command is :open(_, _, _) and entry.client == client, :own_session)
 }
 
 fn Audit.add_to_log(edit self, entry: Entry, applied: Applied) {
@@ -164,7 +164,7 @@ fn Audit.check_expiries(edit self, stamp: Moment, expired: [SessionId]) {
 fn Audit.renew_lease(edit self, command: Command) {
   match command {
     :tick => {}
-    :open(timeout, _) => @leases[@log.size] = Lease { timeout, ends: @time + timeout }
+    :open(timeout, _, _) => @leases[@log.size] = Lease { timeout, ends: @time + timeout }
     :request(RequestId { session, .. }, _, _) | :report(session, _) => if edit @leases.get(session)
         is some(lease) {
       lease.ends = @time + lease.timeout

@@ -40,8 +40,8 @@ fn ticked(
 fn broken_by(events: [Event]) -> Rule? {
   var audit = Audit()
   start: List<Event> = [
-    :sent(0, 0, :open(10s, 0)),
-    logged(1, entry(:open(10s, 0)), :opened(1, 0)),
+    :sent(0, 0, :open(10s, 0, none)),
+    logged(1, entry(:open(10s, 0, none)), :opened(1, 0)),
     :step(:enqueue(0, :append("milk"))),
     sent(0, id, "milk"),
     decided(2, ran),
@@ -108,7 +108,7 @@ test "a client that uses another's session, or one that was never opened, is cau
 }
 
 test "an edit that moves to a new session or number, or a number that's reused, is caught" {
-  reopened = logged(3, entry(:open(10s, 0)), :opened(3, 0))
+  reopened = logged(3, entry(:open(10s, 0, none)), :opened(3, 0))
   expect broken_by([reopened, sent(0, RequestId { ..id, session: 3 }, "milk")]) == :one_id
   expect broken_by([sent(0, RequestId { ..id, number: 2 }, "milk")]) == :one_id
   expect broken_by([:step(:enqueue(0, :append("tea"))), sent(0, id, "tea")]) == :one_id
@@ -116,9 +116,9 @@ test "an edit that moves to a new session or number, or a number that's reused, 
 }
 
 test "a request that no client was given, or that none sent, is caught" {
-  opened = logged(3, Entry { ..entry(:open(10s, 0)), client: 1 }, :opened(3, 0))
+  opened = logged(3, Entry { ..entry(:open(10s, 0, none)), client: 1 }, :opened(3, 0))
   expect broken_by([
-    :sent(1, 0, :open(10s, 0)),
+    :sent(1, 0, :open(10s, 0, none)),
     opened,
     sent(1, RequestId { ..id, session: 3 }, "milk"),
   ]) == :one_id
@@ -142,9 +142,9 @@ test "an open or a receipt that isn't what its client sent is caught" {
   report: Command = :report(1, no_receipt())
   false_receipt = Frozen.of(Receipt { through: 7, missing: Set.of([1]) })
   forged = each(
-    logged(3, entry(:open(1s, 0)), :opened(3, 0)),
-    logged(3, entry(:open(10s, 1)), :opened(3, 1)),
-    logged(3, Entry { ..entry(:open(10s, 0)), client: 1 }, :opened(3, 0)),
+    logged(3, entry(:open(1s, 0, none)), :opened(3, 0)),
+    logged(3, entry(:open(10s, 1, none)), :opened(3, 1)),
+    logged(3, Entry { ..entry(:open(10s, 0, none)), client: 1 }, :opened(3, 0)),
     logged(3, entry(:report(1, false_receipt)), :reported),
     logged(3, Entry { ..entry(report), client: none }, :reported),
     logged(3, Entry { ..entry(:tick), client: 0 }, :ticked),

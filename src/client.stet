@@ -109,7 +109,7 @@ pub fn Client.tick(edit self, elapsed: Duration, edit effects: List<Effect>) {
 
   if edit @link is :opening(attempt) {
     if attempt.renew_if_due(elapsed, edit @search) {
-      effects.push(:send(@search.target, :open(@session_timeout, @session)))
+      effects.push(:send(@search.target, :open(@session_timeout, @session, none)))
     }
   }
 
@@ -117,7 +117,7 @@ pub fn Client.tick(edit self, elapsed: Duration, edit effects: List<Effect>) {
   if @link is :ending and @pending.is_empty() { @link = :closed }
   if @link is :closed and not @unsent.is_empty() {
     @link = :opening(Attempt { node: @search.target })
-    effects.push(:send(@search.target, :open(@session_timeout, @session)))
+    effects.push(:send(@search.target, :open(@session_timeout, @session, none)))
   }
 
   var due = List<Int>()
@@ -184,7 +184,7 @@ pub fn Client.receive(
       if verdict is :refused(:expired) { @link = :ending }
       effects.push(:received(id, verdict))
     }
-    :done(:ticked | :reported) => {}
+    :done(:ticked | :held(_, _) | :reported) => {}
   }
 }
 
@@ -200,7 +200,7 @@ spec fn Client.awaits(self, id: RequestId) -> Bool {
 // receipt covers just the requests that have had a verdict.
 spec fn Client.may_send(self, effect: Effect) -> Bool {
   match effect {
-    :send(_, :open(timeout, previous)) =>
+    :send(_, :open(timeout, previous, _)) =>
       timeout == @session_timeout and previous == @session and @is_opening()
     :send(_, :request(id, change, receipt)) => id.session == @session
       and @is_in_session()

@@ -23,7 +23,7 @@ fn request(to: NodeId, number: Int, through: Int, missing: [Int], session: Int =
 fn busy_client() -> Client {
   var client = Client(3, 2, 10s)
   for number in 1..=3 { client.enqueue(0s, :remove(number)) }
-  expect client.after(1ms) == [:send(0, :open(10s, 0))]
+  expect client.after(1ms) == [:send(0, :open(10s, 0, none))]
   _ = client.hear(:done(:opened(5, 0)))
   expect client.after(1ms) == [request(0, 1, 2, [1, 2]), request(0, 2, 2, [1, 2])]
   client
@@ -67,7 +67,7 @@ test "after an expiry, only the edits that were never sent move to a new session
   _ = client.hear(decided(1, :refused(:expired)))
   expect client.after(300ms) == [request(1, 2, 2, [2])]
   _ = client.hear(decided(2, :refused(:expired)))
-  expect client.after(1ms) == [:send(1, :open(10s, 5))]
+  expect client.after(1ms) == [:send(1, :open(10s, 5, none))]
   _ = client.hear(:done(:opened(5, 0)))  // A late copy.
   expect client.after(1ms).is_empty()
   _ = client.hear(:done(:opened(9, 5)))
@@ -96,7 +96,7 @@ test "no reply that a quiet client gets makes its quiet any shorter" {
   var client = quiet_client(10s)
   _ = client.hear(each(decided(1), :done(:reported), :redirect(0)), now: 5s)
   client.enqueue(6s, :remove(2))
-  expect client.after(1ms) == [:send(0, :open(10s, 5))]
+  expect client.after(1ms) == [:send(0, :open(10s, 5, none))]
 }
 
 test "an edit that's given just after a slow open doesn't make the client open again" {
@@ -112,9 +112,9 @@ test "an edit that's given just after a slow open doesn't make the client open a
 test "of the replies to opens, only the first that answers a current one is taken" {
   var client = quiet_client(10s)
   client.enqueue(6s, :remove(2))
-  expect client.after(1ms) == [:send(0, :open(10s, 5))]
+  expect client.after(1ms) == [:send(0, :open(10s, 5, none))]
   _ = client.hear(:done(:opened(each(3, 7, 20), 0)))  // A spare from before it took session 5.
-  expect client.after(300ms) == [:send(1, :open(10s, 5))]
+  expect client.after(300ms) == [:send(1, :open(10s, 5, none))]
   _ = client.hear(:done(:opened(9, 5)))
   _ = client.hear(:done(:opened(each(8, 10), 5)))
   expect client.after(1ms) == [request(1, 2, 2, [2], session: 9)]

@@ -13,7 +13,8 @@ pub type Command =
   | tick  // Only carries a timestamp, so that sessions expire while the log is quiet.
   // The timeout is in the log, so that replicas can't disagree on it. `previous` is the client's
   // latest session, or 0. It comes back in the reply, so that the client can tell a late one.
-  | open(timeout: Duration, previous: SessionId)
+  // Request numbers carry on across sessions, so an ordered client says where this one's begin.
+  | open(timeout: Duration, previous: SessionId, ordered_from: Int?)
   | request(RequestId, Edit, Frozen<Receipt>)
   | report(SessionId, Frozen<Receipt>)  // For a client that has no request to carry its receipt.
 
@@ -27,13 +28,19 @@ pub type Outcome =
   | ticked
   | opened(session: SessionId, previous: SessionId)
   | decided(RequestId, Verdict)
+  | held(RequestId, waiting_for: Int)  // An earlier request of its ordered session hasn't run.
   | reported
 
-// What one entry did. Sessions expire first, and then the entry's command runs.
+// A request that ran.
+pub data Run { id: RequestId, change: Edit, answer: Answer }
+
+// What one entry did. Sessions expire first, then the entry's command runs, and then any held
+// requests that were waiting for it.
 pub data Applied {
   expired: List<SessionId>,
   freed: List<RequestId> = [],  // The saved replies that the command's receipt let go.
   outcome: Outcome,
+  released: List<Run> = [],
 }
 
 pub data Session {
@@ -41,7 +48,11 @@ pub data Session {
   last_heard: Moment,
   received: Receipt = Receipt {},
   replies: Map<Int, Answer> = Map(),
+  order: Order? = none,  // Only an ordered client's session has one.
 }
+
+// The requests from number `first` up to `next` have run, and `next` is the one whose turn it is.
+pub data Order { first: Int, next: Int, held: Map<Int, Edit> = Map() }
 
 pub type Machine {
   pub readonly position: Size = 0,             // How many entries have been applied.
@@ -70,19 +81,32 @@ pub fn Machine.new() -> Machine { Machine {} }
 pub fn Machine.apply(edit self, stamp: Moment, command: Command) -> Applied {
   claim @position == old @position + 1 and @time == max(old @time, stamp)
 
-  // Only a request gets a verdict, and only an open is told of a session.
-  claim (result.outcome is :decided(_, _)) == (command is :request(_, _, _))
-  claim (result.outcome is :opened(_, _)) == (command is :open(_, _))
+  // Only a request gets a verdict or is held, and only an open is told of a session.
+  claim (result.outcome is :decided(_, _) | :held(_, _)) == (command is :request(_, _, _))
+  claim (result.outcome is :opened(_, _)) == (command is :open(_, _, _))
 
   // The list changes only when a request runs, and then it's for the first time.
   claim if result.outcome is :decided(id, :executed(answer)) {
     not (old @history).has(id)
-      and @history == (old @history).with_entry(id, answer)
+      and @history == with_runs((old @history).with_entry(id, answer), result.released)
       and command is :request(asked, change, _)
       and asked == id
-      and edits.is_effect(change, old @items, @items, answer)
+      and any middle: List<Text> {
+        edits.is_effect(change, old @items, middle, answer)
+          and are_effects(result.released, middle, @items)
+      }
   } else {
-    @items == old @items and @history == old @history
+    @items == old @items and @history == old @history and result.released.is_empty()
+  }
+
+  // The requests that it releases come straight after its own, by number, and each runs for the
+  // first time, with the edit that was held.
+  claim every at, run in result.released {
+    command is :request(id, _, _)
+      and run.id.session == id.session
+      and run.id.number == id.number + 1 + at
+      and not (old @history).has(run.id)
+      and (old self).held_edit(run.id) == run.change
   }
 
   // A replayed answer is the original.
@@ -90,10 +114,10 @@ pub fn Machine.apply(edit self, stamp: Moment, command: Command) -> Applied {
 
   // A request is refused if its session is gone or its reply was reported, and never otherwise.
   claim if command is :request(id, _, _) {
-    result.outcome is :decided(decided, verdict)
-      and decided == id
-      and (verdict is :refused(:expired)) == (not @sessions.has(id.session))
-      and (verdict is :refused(:already_received))
+    result.outcome is :decided(told, _) | :held(told, _)
+      and told == id
+      and (result.outcome is :decided(_, :refused(:expired))) == (not @sessions.has(id.session))
+      and (result.outcome is :decided(_, :refused(:already_received)))
         == (@sessions.get(id.session) is some(session) and session.received.covers(id.number))
   }
 
@@ -108,12 +132,22 @@ pub fn Machine.apply(edit self, stamp: Moment, command: Command) -> Applied {
 
   // A new session has a new id, so one that has expired never comes back.
   claim every id, _ in @sessions {
-    (old @sessions).has(id) or id == @position and command is :open(_, _)
+    (old @sessions).has(id) or id == @position and command is :open(_, _, _)
   }
 
-  claim if command is :open(timeout, previous) {
+  claim if command is :open(timeout, previous, ordered_from) {
     result.outcome == :opened(@position, previous)
-      and @sessions.get(@position) == Session { timeout, last_heard: @time }
+      and @sessions.get(@position)
+        == if ordered_from is some(first) {
+          Session {
+            timeout,
+            last_heard: @time,
+            received: Receipt { through: first - 1 },
+            order: Order { first, next: first },
+          }
+        } else {
+          Session { timeout, last_heard: @time }
+        }
   }
 
   // Only a session's own commands keep it alive, or free its replies.
@@ -139,24 +173,24 @@ pub fn Machine.apply(edit self, stamp: Moment, command: Command) -> Applied {
   @position += 1
   @time = max(@time, stamp)
   expired = expire(edit @sessions, @time)
-  var freed = List<RequestId>()
+  var freed = List<RequestId>(), released = List<Run>()
   outcome: Outcome = match command {
     :tick => :ticked
-    :open(timeout, previous) => {
-      @sessions[@position] = Session { timeout, last_heard: @time }
+    :open(timeout, previous, ordered_from) => {
+      @sessions[@position] = Session(timeout, @time, ordered_from)
       :opened(@position, previous)
     }
-    :request(id, change, receipt) => {
-      var verdict: Verdict = :refused(:expired)
-      if edit @sessions.get(id.session) is some(session) {
-        freed = session.hear(id.session, receipt, @time)
-        verdict = session.decide(id.number, change, edit @items)
+    :request(id, change, receipt) => if edit @sessions.get(id.session) is some(session) {
+      freed = session.hear(id.session, receipt, @time)
+      decision = session.decide(id, change, edit @items)
+      if decision is :decided(_, :executed(answer)) {
+        released = session.release(id.session, edit @items)
+        @history = proof_only(with_runs(@history.with_entry(id, answer), released))
       }
 
-      @history = proof_only(
-        if verdict is :executed(answer) { @history.with_entry(id, answer) } else { @history },
-      )
-      :decided(id, verdict)
+      decision
+    } else {
+      :decided(id, :refused(:expired))
     }
     :report(id, receipt) => {
       if edit @sessions.get(id) is some(session) { freed = session.hear(id, receipt, @time) }
@@ -164,11 +198,34 @@ pub fn Machine.apply(edit self, stamp: Moment, command: Command) -> Applied {
     }
   }
 
-  Applied { expired, freed, outcome }
+  Applied { expired, freed, outcome, released }
 }
 
 pub spec fn Machine.has_reply(self, id: RequestId) -> Bool {
   @sessions.get(id.session) is some(session) and session.replies.has(id.number)
+}
+
+pub spec fn Machine.held_edit(self, id: RequestId) -> Edit? {
+  order = try @sessions.get(id.session)?.order
+  order.held.get(id.number)
+}
+
+// Whether making these edits in turn, once each, turns `before` into `after` and gives these
+// answers.
+pub spec fn are_effects(runs: [Run], before: [Text], after: [Text]) -> Bool {
+  last = runs.last() else return after == before
+  any middle: List<Text> {
+    are_effects(runs[..runs.size - 1], before, middle)
+      and edits.is_effect(last.change, middle, after, last.answer)
+  }
+}
+
+pub spec fn with_runs(
+  history: SpecMap<RequestId, Answer>,
+  runs: [Run],
+) -> SpecMap<RequestId, Answer> {
+  last = runs.last() else return history
+  with_runs(history, runs[..runs.size - 1]).with_entry(last.id, last.answer)
 }
 
 // The receipt in this command, if the command comes from that session.
@@ -191,6 +248,14 @@ fn expire(edit sessions: Map<SessionId, Session>, now: Moment) -> List<SessionId
   expired
 }
 
+fn Session.new(timeout: Duration, now: Moment, ordered_from: Int?) -> Session {
+  first = ordered_from else return Session { timeout, last_heard: now }
+
+  // Lower numbers had their verdicts in earlier sessions, and must not run here, out of turn.
+  received = Receipt { through: first - 1 }
+  Session { timeout, last_heard: now, received, order: Order { first, next: first } }
+}
+
 fn Session.is_idle(self, now: Moment) -> Bool { now - @last_heard >= @timeout }
 
 // Frees the replies that the client has, and says which. The receipt stays in their place, because
@@ -210,10 +275,36 @@ fn Session.hear(edit self, id: SessionId, receipt: Receipt, now: Moment) -> List
   freed.sorted().map(number => RequestId { session: id, number })
 }
 
-fn Session.decide(edit self, number: Int, change: Edit, edit items: List<Text>) -> Verdict {
-  if @received.covers(number) { return :refused(:already_received) }
-  if @replies.get(number) is some(answer) { return :replayed(answer) }
+fn Session.decide(edit self, id: RequestId, change: Edit, edit items: List<Text>) -> Outcome {
+  if @received.covers(id.number) { return :decided(id, :refused(:already_received)) }
+  if @replies.get(id.number) is some(answer) { return :decided(id, :replayed(answer)) }
+  if edit @order is some(order) {
+    if id.number > order.next {
+      if not order.held.has(id.number) { order.held[id.number] = change }
+      return :held(id, order.next)
+    }
+
+    order.next += 1
+  }
+
   answer = edits.run(edit items, change)
-  @replies[number] = answer
-  :executed(answer)
+  @replies[id.number] = answer
+  :decided(id, :executed(answer))
+}
+
+// Runs the held requests whose turn has come.
+fn Session.release(edit self, id: SessionId, edit items: List<Text>) -> List<Run> {
+  var released = List<Run>()
+  edit order = @order else return released
+  while order.held.swap_remove(order.next) is some(change) {
+    number = order.next
+    order.next += 1
+    answer = edits.run(edit items, change)
+
+    // Only a false receipt covers a request that hasn't run, and nothing would free this reply.
+    if not @received.covers(number) { @replies[number] = answer }
+    released.push(Run { id: RequestId { session: id, number }, change, answer })
+  }
+
+  released
 }

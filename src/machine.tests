@@ -22,7 +22,7 @@ fn Machine.verdict(edit self, command: Command, time: Duration = 0s) -> Verdict 
 
 fn with_one_session() -> Machine {
   var machine = Machine()
-  _ = machine.apply(at(0s), :open(10s, 0))
+  _ = machine.apply(at(0s), :open(10s, 0, none))
   machine
 }
 
@@ -37,7 +37,7 @@ test "a retry gets the original answer, though the list has moved on" {
 
 test "each session has its own request numbers" {
   var machine = with_one_session()
-  expect machine.apply(at(0s), :open(10s, 0)).outcome == :opened(2, 0)
+  expect machine.apply(at(0s), :open(10s, 0, none)).outcome == :opened(2, 0)
   expect machine.verdict(request(1, 1, :append("milk"))) == :executed(:added(0))
   expect machine.verdict(request(2, 1, :append("milk"))) == :executed(:added(1))
 }
@@ -105,6 +105,93 @@ test "a timestamp from the past doesn't shorten a session's life" {
 test "a late copy of an open doesn't bring an expired session back" {
   var machine = with_one_session()
   _ = machine.verdict(request(1, 1, :append("milk")))
-  expect machine.apply(at(10s), :open(10s, 0)) == Applied { expired: [1], outcome: :opened(3, 0) }
+  expect machine.apply(at(10s), :open(10s, 0, none))
+    == Applied { expired: [1], outcome: :opened(3, 0) }
   expect machine.verdict(request(1, 1, :append("milk")), time: 10s) == :refused(:expired)
+}
+
+// Session 1 is an ordered client's, whose next request is number `first`.
+fn with_ordered_session(first: Int = 1) -> Machine {
+  var machine = Machine()
+  _ = machine.apply(at(0s), :open(10s, 0, first))
+  machine
+}
+
+fn nth(number: Int) -> RequestId { RequestId { session: 1, number } }
+
+fn Machine.outcome(edit self, command: Command, time: Duration = 0s) -> Outcome {
+  @apply(at(time), command).outcome
+}
+
+test "early requests are held, and run by number as soon as their turn comes" {
+  var machine = with_ordered_session()
+  expect machine.outcome(request(1, 5, :append("tea"))) == :held(nth(5), 1)
+  expect machine.outcome(request(1, 3, :remove(0))) == :held(nth(3), 1)
+  expect machine.outcome(request(1, 2, :append("eggs"))) == :held(nth(2), 1)
+  expect machine.items.is_empty()
+
+  applied = machine.apply(at(0s), request(1, 1, :append("milk")))
+  expect applied.outcome == :decided(nth(1), :executed(:added(0)))
+  expect applied.released == [
+    Run { id: nth(2), change: :append("eggs"), answer: :added(1) },
+    Run { id: nth(3), change: :remove(0), answer: :removed("milk") },
+  ]
+  expect machine.items == ["eggs"]
+  expect machine.outcome(request(1, 5, :append("tea"))) == :held(nth(5), 4)
+}
+
+test "an edit that's out of range has run, whether or not it was held" {
+  var machine = with_ordered_session()
+  _ = machine.outcome(request(1, 3, :append("milk")))
+  _ = machine.outcome(request(1, 2, :remove(9)))
+  expect machine.verdict(request(1, 1, :remove(9))) == :executed(:out_of_range(0))
+  expect machine.items == ["milk"]
+}
+
+test "the first held copy's edit stands" {
+  var machine = with_ordered_session()
+  for item in ["eggs", "tea"] {
+    expect machine.outcome(request(1, 2, :append(item))) == :held(nth(2), 1)
+  }
+
+  _ = machine.outcome(request(1, 1, :append("milk")))
+  expect machine.items == ["milk", "eggs"]
+}
+
+test "a released request's reply is saved, replayed and freed like any other" {
+  var machine = with_ordered_session()
+  _ = machine.outcome(request(1, 2, :append("eggs")))
+  _ = machine.outcome(request(1, 1, :append("milk")))
+  expect machine.verdict(request(1, 2, :append("eggs"))) == :replayed(:added(1))
+  expect machine.apply(at(0s), :report(1, receipt_for([2]))).freed == [nth(2)]
+  expect machine.verdict(request(1, 2, :append("eggs"))) == :refused(:already_received)
+  expect machine.items == ["milk", "eggs"]
+}
+
+test "a held copy keeps its session alive, and its receipt counts" {
+  var machine = with_ordered_session()
+  _ = machine.outcome(request(1, 1, :append("milk")))
+  expect machine.apply(at(9s), request(1, 3, :append("tea"), received: [1]))
+    == Applied { expired: [], freed: [nth(1)], outcome: :held(nth(3), 2) }
+  expect machine.outcome(request(1, 3, :append("tea")), time: 18s) == :held(nth(3), 2)
+  expect not machine.has_idle_session(at(28s - 1us))
+}
+
+test "an ordered session waits for no earlier session and no other client" {
+  var machine = with_ordered_session(first: 7)
+  _ = machine.apply(at(0s), :open(10s, 0, 1))
+  _ = machine.apply(at(0s), :open(10s, 0, none))
+  expect machine.outcome(request(1, 8, :append("eggs"))) == :held(nth(8), 7)
+  expect machine.verdict(request(2, 1, :append("tea"))) == :executed(:added(0))
+  expect machine.verdict(request(3, 7, :append("jam"))) == :executed(:added(1))
+  expect machine.verdict(request(1, 7, :append("milk"))) == :executed(:added(2))
+  expect machine.verdict(request(1, 6, :append("ham"))) == :refused(:already_received)
+  expect machine.items == ["tea", "jam", "milk", "eggs"]
+}
+
+test "a false receipt neither strands a held request nor leaves its reply unfreed" {
+  var machine = with_ordered_session()
+  _ = machine.outcome(request(1, 2, :append("eggs")))
+  _ = machine.outcome(request(1, 1, :append("milk"), received: [2]))
+  expect machine.items == ["milk", "eggs"] and machine.sessions[1].replies.keys() == [1]
 }

@@ -69,7 +69,7 @@ fn Bench.with_session() -> Bench {
   var bench = Bench(3)
   bench.elect(0, [0, 1, 2])
   bench.catch_up(0, [0, 1, 2])
-  bench.submit(0, :open(10s, 0))
+  bench.submit(0, :open(10s, 0, none))
   bench.catch_up(0, [0, 1, 2])
   bench.replies.clear()
   bench
@@ -195,7 +195,7 @@ test "a leader that's cut off expires nothing, whatever its clock says" {
 test "sessions still expire on time after a leader whose clock was years ahead" {
   var bench = Bench.with_session()
   bench.clock += 100_000h
-  bench.submit(0, :open(10s, 0))
+  bench.submit(0, :open(10s, 0, none))
   bench.catch_up(0, [0, 1, 2])
   bench.clock = Moment.epoch()
   bench.elect(1, [0, 1, 2])
@@ -241,7 +241,8 @@ fn Bench.misbehave(edit self, edit rng: random.Rng, step: Int) {
   match rng.below(100) {
     0..=2 => @stand(id)
     3 => @nodes[id].restart()
-    4..=15 => @submit(id, :open(1h + 1ms * step, 0))  // The timeout makes each command different.
+    // The timeout makes each command different.
+    4..=15 => @submit(id, :open(1h + 1ms * step, 0, none))
     16..=39 => if @nodes[id].is_leader() { @tick(id, heartbeat_interval) }
     else => if not @letters.is_empty() {
       recent = if rng.chance(0.9) { min(@letters.size, 4) } else { @letters.size }

@@ -80,7 +80,7 @@ pub fn only_a_current_open_gives_a_session(
   var sent = List<Effect>(), effects = List<Effect>()
   sender.tick(elapsed, edit sent)
   some(:send(_, command)) = sent.get(which) else return true
-  if command is not :open(_, _) { return true }
+  if command is not :open(_, _, _) { return true }
 
   when_sent = sender.session
   for input in between {

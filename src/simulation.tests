@@ -29,7 +29,7 @@ fn Model.is_live(self, session: SessionId, now: Moment) -> Bool {
 fn Model.apply(edit self, position: Int, now: Moment, command: Command) -> Outcome {
   match command {
     :tick => :ticked
-    :open(_, previous) => {
+    :open(_, previous, _) => {
       @heard.push((position, now))
       :opened(position, previous)
     }
@@ -87,7 +87,7 @@ test "every verdict and expiry matches a model that forgets nothing" (
     expect applied.expired.sorted() == live.filter(id => not model.is_live(id, entry.stamp))
     live.retain(id => model.is_live(id, entry.stamp))
     expect applied.outcome == model.apply(index + 1, entry.stamp, entry.command)
-    if entry.command is :open(_, _) { live.push(index + 1) }
+    if entry.command is :open(_, _, _) { live.push(index + 1) }
   }
 
   for node in finished.cluster.nodes() {

@@ -36,7 +36,7 @@ fn has_expired_on(audit: Audit, session: SessionId, node: NodeId) -> Bool {
 fn sending(command: Command, audit: Audit) -> Text {
   match command {
     :tick => panic("only a leader makes a tick")
-    :open(_, _) => "sends open"
+    :open(_, _, _) => "sends open"
     :report(_, _) => "sends a receipt"
     :request(id, _, _) => "{if audit.requests.has(id) { "resends" } else { "sends" }} #{id.number}"
   }
