@@ -38,7 +38,8 @@ pub data Run { id: RequestId, change: Edit, answer: Answer }
 // requests that were waiting for it.
 pub data Applied {
   expired: List<SessionId>,
-  freed: List<RequestId> = [],  // The saved replies that the command's receipt let go.
+  dropped: List<RequestId> = [],  // The requests that those sessions held, by number in each.
+  freed: List<RequestId> = [],    // The saved replies that the command's receipt let go.
   outcome: Outcome,
   released: List<Run> = [],
 }
@@ -130,6 +131,12 @@ pub fn Machine.apply(edit self, stamp: Moment, command: Command) -> Applied {
     result.expired.has(id) == ((old @sessions).has(id) and not @sessions.has(id))
   }
 
+  // `dropped` names each request that those sessions held, and no others.
+  claim every id: RequestId {
+    result.dropped.has(id)
+      == ((old self).held_edit(id) is not none and not @sessions.has(id.session))
+  }
+
   // A new session has a new id, so one that has expired never comes back.
   claim every id, _ in @sessions {
     (old @sessions).has(id) or id == @position and command is :open(_, _, _)
@@ -172,7 +179,7 @@ pub fn Machine.apply(edit self, stamp: Moment, command: Command) -> Applied {
 
   @position += 1
   @time = max(@time, stamp)
-  expired = expire(edit @sessions, @time)
+  (expired, dropped) = expire(edit @sessions, @time)
   var freed = List<RequestId>(), released = List<Run>()
   outcome: Outcome = match command {
     :tick => :ticked
@@ -198,7 +205,7 @@ pub fn Machine.apply(edit self, stamp: Moment, command: Command) -> Applied {
     }
   }
 
-  Applied { expired, freed, outcome, released }
+  Applied { expired, dropped, freed, outcome, released }
 }
 
 pub spec fn Machine.has_reply(self, id: RequestId) -> Bool {
@@ -242,10 +249,16 @@ pub fn Machine.has_idle_session(self, stamp: Moment) -> Bool {
   @sessions.any((_, session) => session.is_idle(stamp))
 }
 
-fn expire(edit sessions: Map<SessionId, Session>, now: Moment) -> List<SessionId> {
+// Returns the sessions that expired, and the requests that they held.
+fn expire(
+  edit sessions: Map<SessionId, Session>,
+  now: Moment,
+) -> (List<SessionId>, List<RequestId>) {
   expired = sessions.filter_map((id, session) => if session.is_idle(now) { id } else { none })
-  if not expired.is_empty() { sessions.retain((_, session) => not session.is_idle(now)) }
-  expired
+  if expired.is_empty() { return ([], []) }
+  dropped = expired.flat_map(id => sessions[id].held_requests(id))
+  sessions.retain((_, session) => not session.is_idle(now))
+  (expired, dropped)
 }
 
 fn Session.new(timeout: Duration, now: Moment, ordered_from: Int?) -> Session {
@@ -257,6 +270,11 @@ fn Session.new(timeout: Duration, now: Moment, ordered_from: Int?) -> Session {
 }
 
 fn Session.is_idle(self, now: Moment) -> Bool { now - @last_heard >= @timeout }
+
+fn Session.held_requests(self, id: SessionId) -> List<RequestId> {
+  order = @order else return []
+  order.held.keys().sorted().map(number => RequestId { session: id, number })
+}
 
 // Frees the replies that the client has, and says which. The receipt stays in their place, because
 // a copy of one of those requests may still be on its way, and must not look new.

@@ -195,3 +195,25 @@ test "a false receipt neither strands a held request nor leaves its reply unfree
   _ = machine.outcome(request(1, 1, :append("milk"), received: [2]))
   expect machine.items == ["milk", "eggs"] and machine.sessions[1].replies.keys() == [1]
 }
+
+test "an expiry drops the held requests, even at the entry that they were waiting for" {
+  var machine = with_ordered_session()
+  for number in [4, 2, 3] { _ = machine.outcome(request(1, number, :append("eggs"))) }
+  expect machine.apply(at(10s), request(1, 1, :append("milk"))) == Applied {
+    expired: [1],
+    dropped: [nth(2), nth(3), nth(4)],
+    outcome: :decided(nth(1), :refused(:expired)),
+  }
+
+  expect machine.verdict(request(1, 2, :append("eggs")), time: 10s) == :refused(:expired)
+  expect machine.items.is_empty()
+}
+
+test "an expiry drops nothing that was released, or that another session holds" {
+  var machine = with_ordered_session()
+  for number in [4, 2, 1] { _ = machine.outcome(request(1, number, :append("eggs"))) }
+  _ = machine.apply(at(5s), :open(10s, 0, 1))
+  _ = machine.outcome(request(5, 2, :append("tea")), time: 5s)
+  expect machine.apply(at(10s), :tick).dropped == [nth(4)]
+  expect machine.apply(at(15s), :tick).dropped == [RequestId { session: 5, number: 2 }]
+}
