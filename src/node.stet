@@ -382,8 +382,8 @@ fn held_by_majority(held: [Size], cluster_size: Size) -> Size {
   best
 }
 
-// Only the leader that took a command replies to it. If that leader is gone by then, the command
-// still runs, and its client has to retry to get the answer.
+// Only the leader that took a command replies to it, and to the held requests that it releases. If
+// that leader is gone by then, they still run, and their client has to retry to get the answers.
 fn Node.apply_up_to(edit self, position: Size, edit effects: List<Effect>) {
   require position <= @log.size
   claim identical(@view(), (old self).view().applied_to(max(old @machine.position, position)))
@@ -402,9 +402,16 @@ fn Node.apply_up_to(edit self, position: Size, edit effects: List<Effect>) {
     applied = @machine.apply(entry.stamp, entry.command)
     effects.push(:applied(at + 1, entry, applied))
     if @is_leader() and entry.term == @term and entry.client is some(client) {
-      prove raft.answers(@log[..at + 1], client, applied.outcome)
-      effects.push(:reply(client, :done(applied.outcome)))
+      send_replies(client, applied, edit effects)
     }
+  }
+}
+
+fn send_replies(client: ClientId, applied: Applied, edit effects: List<Effect>) {
+  if applied.outcome is :held(_, _) { return }
+  effects.push(:reply(client, :done(applied.outcome)))
+  for run in applied.released {
+    effects.push(:reply(client, :done(:decided(run.id, :executed(run.answer)))))
   }
 }
 

@@ -234,6 +234,25 @@ test "a follower's answer from an earlier term commits nothing" {
   expect bench.nodes[0].is_leader() and bench.nodes[0].machine.position == 2
 }
 
+test "a held request gets no reply until the leader that releases it sends one" {
+  var bench = Bench.with_session()
+  bench.submit(0, :open(10s, 0, 1))
+  bench.catch_up(0, [0, 1, 2])
+  bench.replies.clear()
+  (first, second) = (RequestId { session: 3, number: 1 }, RequestId { session: 3, number: 2 })
+  bench.submit(0, :request(second, :append("eggs"), Frozen.of(Receipt {})))
+  bench.catch_up(0, [0, 1, 2])
+  expect bench.nodes.all(node => node.machine.position == 4) and bench.replies.is_empty()
+
+  for edit node in bench.nodes { node.restart() }
+  bench.elect(1, [0, 1, 2])
+  bench.submit(1, :request(first, :append("milk"), Frozen.of(Receipt {})))
+  bench.catch_up(1, [0, 1, 2])
+  expect bench.nodes.all(node => node.machine.items == ["milk", "eggs"])
+  expect bench.replies
+    == [:done(:decided(first, :executed(:added(0)))), :done(:decided(second, :executed(:added(1))))]
+}
+
 // Takes one step of a schedule that's far worse than any network's: any node may stand or crash at
 // any time, and any message may be lost, repeated or held back for many terms.
 fn Bench.misbehave(edit self, edit rng: random.Rng, step: Int) {

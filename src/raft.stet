@@ -2,7 +2,7 @@
 // keep these rules, and safety/ proves that nodes which keep them agree. They say nothing about
 // timers. Keep them apart from the code in node.stet, however alike they look, or one slip would
 // change both.
-import ./machine { Outcome }
+import ./machine { Applied, Outcome }
 import ./node { Append, ClientId, Effect, Entry, Follower, LogEnd, Message, NodeId, Role }
 import ./replay { replay }
 
@@ -221,7 +221,14 @@ pub spec fn answers(log: [Entry], client: ClientId, outcome: Outcome) -> Bool {
     and entry.client == client
     and replay(log) is some(replayed)
     and replayed.last is some(applied)
-    and applied.outcome == outcome
+    and gives(applied, outcome)
+}
+
+// An entry gives its own outcome, unless it's held, and a verdict for each request that it
+// releases.
+pub spec fn gives(applied: Applied, outcome: Outcome) -> Bool {
+  outcome == applied.outcome and outcome is not :held(_, _)
+    or any run in applied.released { outcome == :decided(run.id, :executed(run.answer)) }
 }
 
 pub spec fn is_cut_from(append: Append, log: [Entry]) -> Bool {
