@@ -20,13 +20,21 @@ pub table Rule    | text: Str {
   own_session     | "a client used a session that it hadn't opened"
   one_id          | "an edit wasn't sent under one id of its own"
   true_entry      | "a command in the log isn't one that its client sent"
+  in_order        | "an ordered client's edits ran out of order"
+  fair_holding    | "a request was held for no good reason"
+  true_release    | "an edit was released that wasn't held"
+  timely_release  | "a request stayed held after its turn had come"
+  true_drop       | "an expiry didn't drop just the requests that were held"
 }
 
 // All that has happened to one request.
 pub data Record {
   client: ClientId,
   change: Edit,
-  verdicts: List<(Size, Verdict)> = [],  // One for each copy in the log, with its position.
+  held_at: List<Size> = [],  // The position of each copy that was held.
+  dropped_at: Size? = none,
+  // One for each other copy in the log, and one for its release, with their positions.
+  verdicts: List<(Size, Verdict)> = [],
   received: Verdict? = none,
 }
 
@@ -40,6 +48,8 @@ data Lease { timeout: Duration, ends: Moment }
 data Given { change: Edit, session: SessionId? = none }
 
 pub type Audit {
+  // This comes from the script, since a client might fail to ask for its order.
+  pub readonly ordered: Set<ClientId>,
   pub readonly requests: Map<RequestId, Record> = Map(),
   pub readonly expiries: Map<SessionId, Expiry> = Map(),
   // Each position as it was first applied, by any replica.
@@ -48,10 +58,13 @@ pub type Audit {
   given: Map<ClientId, List<Given>> = Map(),
   sent: Map<ClientId, List<Command>> = Map(),
   leases: Map<SessionId, Lease> = Map(),
+  held: Set<RequestId> = Set(),
+  // Each ordered client's latest number to run, in any session.
+  last_run: Map<ClientId, Int> = Map(),
   time: Moment = Moment.epoch(),  // The log's latest timestamp.
 }
 
-pub fn Audit.new() -> Audit { Audit {} }
+pub fn Audit.new(take ordered: Set<ClientId>) -> Audit { Audit { ordered } }
 
 pub fn Audit.observe(edit self, event: Event) {
   match event {
@@ -122,13 +135,31 @@ fn Audit.add_to_log(edit self, entry: Entry, applied: Applied) {
   check(@was_sent(entry), :true_entry)
   @log.push((entry, applied))
   @check_expiries(entry.stamp, applied.expired)
+  @check_drops(applied.expired, applied.dropped)
   @renew_lease(entry.command)
   for id in applied.freed {
     check(@requests.get(id)?.received is not none, :safe_freeing)
   }
 
-  :decided(id, verdict) = applied.outcome else return
-  check(entry.command is :request(asked, _, _) and asked == id, :true_entry)
+  if applied.outcome is :decided(id, _) | :held(id, _) {
+    check(entry.command is :request(asked, _, _) and asked == id, :true_entry)
+  }
+
+  if applied.outcome is :held(id, waiting_for) { @add_held(id, waiting_for) }
+  if applied.outcome is :decided(id, verdict) { @add_verdict(id, verdict) }
+  for run in applied.released {
+    check(@requests.get(run.id)?.change == run.change, :true_release)
+    @add_verdict(run.id, :executed(run.answer))
+    check(@held.swap_remove(run.id), :true_release)
+  }
+
+  if applied.outcome is :decided(id, :executed(_)) and not @held.is_empty() {
+    last = applied.released.last()?.id else id
+    check(not @held.has(RequestId { ..last, number: last.number + 1 }), :timely_release)
+  }
+}
+
+fn Audit.add_verdict(edit self, id: RequestId, verdict: Verdict) {
   edit record = @requests[id]
   has_expired = @expiries.has(id.session)
   if has_expired { check(verdict == :refused(:expired), :stays_expired) }
@@ -140,6 +171,29 @@ fn Audit.add_to_log(edit self, entry: Entry, applied: Applied) {
   }
 
   record.verdicts.push((@log.size, verdict))
+  client = record.client
+  if verdict is :executed(_) and @ordered.has(client) {
+    check(not @is_early(id) and id.number > (@last_run.get(client) else 0), :in_order)
+    @last_run[client] = id.number
+  }
+}
+
+fn Audit.add_held(edit self, id: RequestId, waiting_for: Int) {
+  check(not @expiries.has(id.session), :stays_expired)
+  check(@ordered.has(@requests[id].client) and @is_early(id), :fair_holding)
+  awaited = RequestId { ..id, number: waiting_for }
+  check(@is_yet_to_run(awaited) and not @is_early(awaited), :fair_holding)
+  @requests[id].held_at.push(@log.size)
+  @held.add(id)
+}
+
+// It's enough to look at the one request before it, since that was checked in its own turn.
+fn Audit.is_early(self, id: RequestId) -> Bool {
+  @is_yet_to_run(RequestId { ..id, number: id.number - 1 })
+}
+
+fn Audit.is_yet_to_run(self, id: RequestId) -> Bool {
+  @requests.get(id) is some(record) and record.answer() is none
 }
 
 // A leader makes up nothing but ticks. The search begins with the latest command, since an entry
@@ -159,6 +213,15 @@ fn Audit.check_expiries(edit self, stamp: Moment, expired: [SessionId]) {
   }
 
   check(@leases.all((_, lease) => @time < lease.ends), :timely_expiry)
+}
+
+fn Audit.check_drops(edit self, expired: [SessionId], dropped: [RequestId]) {
+  for id in dropped {
+    check(expired.has(id.session) and @held.swap_remove(id), :true_drop)
+    @requests[id].dropped_at = @log.size
+  }
+
+  for session in expired { check(@held.all(id => id.session != session), :true_drop) }
 }
 
 fn Audit.renew_lease(edit self, command: Command) {

@@ -1,6 +1,6 @@
 // Real nodes never break a rule, so these tests forge the events of ones that do.
 import random
-import ./machine { Outcome }
+import ./machine { Outcome, Run }
 import ./receipts { Receipt }
 
 const id = RequestId { session: 1, number: 1 }
@@ -37,8 +37,8 @@ fn ticked(
 
 // The rule that these events break, after session 1 has been opened with a timeout of 10 s, and the
 // request has run at position 2.
-fn broken_by(events: [Event]) -> Rule? {
-  var audit = Audit()
+fn broken_by(events: [Event], ordered: [ClientId] = []) -> Rule? {
+  var audit = Audit(Set.of(ordered))
   start: List<Event> = [
     :sent(0, 0, :open(10s, 0, none)),
     logged(1, entry(:open(10s, 0, none)), :opened(1, 0)),
@@ -158,7 +158,105 @@ test "an open or a receipt that isn't what its client sent is caught" {
 }
 
 test "a replica that ends without an applied entry is caught" {
-  var audit = Audit()
+  var audit = Audit(Set())
   audit.observe(ticked(1))
   expect audit.check_settled([Node(0, 1, random.new(1))]) fails :same_log
+}
+
+fn nth(number: Int, session: SessionId = 1) -> RequestId { RequestId { session, number } }
+
+fn tea(request: RequestId) -> Entry { entry(:request(request, :append("tea"), no_receipt())) }
+
+fn held(position: Size, number: Int, waiting_for: Int) -> Event {
+  logged(position, tea(nth(number)), :held(nth(number), waiting_for))
+}
+
+fn executed(position: Size, request: RequestId, released: [Int] = [], item: Str = "tea") -> Event {
+  applied = Applied {
+    expired: [],
+    outcome: :decided(request, ran),
+    released: released.map(number => Run {
+      id: nth(number),
+      change: :append(item),
+      answer: :added(0),
+    }),
+  }
+
+  :applied(0, position, tea(request), applied)
+}
+
+fn dropped(position: Size, numbers: [Int], take expired: List<SessionId> = [1]) -> Event {
+  time = if expired.is_empty() { 0s } else { 10s }
+  applied = Applied { expired, dropped: numbers.map(number => nth(number)), outcome: :ticked }
+  :applied(0, position, entry(:tick, time), applied)
+}
+
+// As `broken_by`, once the client has also sent its requests 2, 3 and 4.
+fn broken_in_order(events: [Event], ordered: [ClientId] = [0]) -> Rule? {
+  var start = List<Event>()
+  for number in 2..=4 {
+    start += [:step(:enqueue(0, :append("tea"))), sent(0, nth(number), "tea")]
+  }
+
+  broken_by(start + events, ordered)
+}
+
+test "fair holds, releases and drops pass" {
+  holds = [held(3, 4, 2), held(4, 3, 2), held(5, 4, 2)]
+  expect broken_in_order(holds + [executed(6, nth(2), released: [3, 4]), :received(0, nth(4), ran)])
+    is none
+  expect broken_in_order(holds + [dropped(6, [3, 4])]) is none
+  expect broken_in_order([held(3, 4, 2), executed(4, nth(2)), held(5, 4, 3)]) is none
+}
+
+test "an ordered client's edit that overtakes another is caught, and nobody else's" {
+  expect broken_in_order([executed(3, nth(3))]) == :in_order
+  expect broken_in_order([executed(3, nth(3))], ordered: [1]) is none
+  expect broken_in_order([held(3, 4, 2), executed(4, nth(2), released: [4])]) == :in_order
+  expect broken_in_order([held(3, 3, 2), held(4, 4, 2), executed(5, nth(2), released: [4, 3])])
+    == :in_order
+}
+
+test "an edit that runs after a later one in another session is caught, but a gap isn't" {
+  overtaken: List<Event> = [
+    logged(3, entry(:open(10s, 0, none)), :opened(3, 0)),
+    :step(:enqueue(0, :append("tea"))),
+    sent(0, nth(5, session: 3), "tea"),
+    executed(4, nth(5, session: 3)),
+  ]
+  expect broken_in_order(overtaken) is none
+  expect broken_in_order(overtaken + [executed(5, nth(2))]) == :in_order
+}
+
+test "a hold that isn't early, isn't ordered or waits for the wrong number is caught" {
+  expect broken_in_order([held(3, 2, each(1, 2))]) == :fair_holding
+  expect broken_in_order([held(3, 3, 2)], ordered: []) == :fair_holding
+  expect broken_in_order([held(3, 4, each(1, 3, 5))]) == :fair_holding
+}
+
+test "a release that's missed, repeated, of another edit or of nothing held is caught" {
+  expect broken_in_order([held(3, 3, 2), executed(4, nth(2))]) == :timely_release
+  expect broken_in_order([held(3, 3, 2), held(4, 4, 2), executed(5, nth(2), released: [3])])
+    == :timely_release
+  expect broken_in_order([held(3, 3, 2), executed(4, nth(2), released: [3, 3])]) == :at_most_once
+  expect broken_in_order([held(3, 3, 2), executed(4, nth(2), released: [3], item: "jam")])
+    == :true_release
+  expect broken_in_order([executed(3, nth(2), released: [each(3, 9)])]) == :true_release
+}
+
+test "a drop that's missed, early or of nothing held is caught" {
+  expect broken_in_order([held(3, 3, 2), dropped(4, [])]) == :true_drop
+  expect broken_in_order([held(3, 3, 2), dropped(4, [3], expired: [])]) == :true_drop
+  expect broken_in_order([held(3, 3, 2), dropped(4, [3, 4])]) == :true_drop
+}
+
+test "a request that's held or released after its session has expired is caught" {
+  late = Applied {
+    expired: [],
+    outcome: :ticked,
+    released: [Run { id: nth(3), change: :append("tea"), answer: :added(0) }],
+  }
+
+  after = each(held(5, 3, 2), Event.applied(0, 5, entry(:tick), late))
+  expect broken_in_order([held(3, 3, 2), dropped(4, [3]), after]) == :stays_expired
 }

@@ -22,6 +22,7 @@ pub data Setup {
   window: Window = 4,
   session_timeout: Duration = 2s,
   seed: Int = 1,
+  ordered: Set<ClientId> = Set(),
 }
 
 pub type Step =
