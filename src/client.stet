@@ -31,6 +31,7 @@ data Pending { change: Edit, attempt: Attempt }
 pub type Client {
   window: Window,
   session_timeout: Duration,
+  is_ordered: Bool,
   search: Search,
   link: Link = :closed,
   pub readonly session: SessionId = 0,  // The latest one, or 0 before the first.
@@ -75,11 +76,16 @@ pub type Client {
     every number, _ in @pending { (old @pending).has(number) or number > old @last_number }
   }
 
-pub fn Client.new(cluster_size: Size, window: Window, session_timeout: Duration) -> Client {
+pub fn Client.new(
+  cluster_size: Size,
+  window: Window,
+  session_timeout: Duration,
+  is_ordered: Bool = false,
+) -> Client {
   require cluster_size > 0
   claim result.session == 0
 
-  Client { window, session_timeout, search: Search { cluster_size } }
+  Client { window, session_timeout, is_ordered, search: Search { cluster_size } }
 }
 
 pub fn Client.enqueue(edit self, now: Duration, take change: Edit) {
@@ -109,7 +115,7 @@ pub fn Client.tick(edit self, elapsed: Duration, edit effects: List<Effect>) {
 
   if edit @link is :opening(attempt) {
     if attempt.renew_if_due(elapsed, edit @search) {
-      effects.push(:send(@search.target, :open(@session_timeout, @session, none)))
+      effects.push(:send(@search.target, @open_command()))
     }
   }
 
@@ -117,7 +123,7 @@ pub fn Client.tick(edit self, elapsed: Duration, edit effects: List<Effect>) {
   if @link is :ending and @pending.is_empty() { @link = :closed }
   if @link is :closed and not @unsent.is_empty() {
     @link = :opening(Attempt { node: @search.target })
-    effects.push(:send(@search.target, :open(@session_timeout, @session, none)))
+    effects.push(:send(@search.target, @open_command()))
   }
 
   var due = List<Int>()
@@ -200,8 +206,14 @@ spec fn Client.awaits(self, id: RequestId) -> Bool {
 // receipt covers just the requests that have had a verdict.
 spec fn Client.may_send(self, effect: Effect) -> Bool {
   match effect {
-    :send(_, :open(timeout, previous, _)) =>
-      timeout == @session_timeout and previous == @session and @is_opening()
+    :send(_, :open(timeout, previous, ordered_from)) => timeout == @session_timeout
+      and previous == @session
+      and @is_opening()
+      and if ordered_from is some(first) {
+        @is_ordered and first == @last_number + 1
+      } else {
+        not @is_ordered
+      }
     :send(_, :request(id, change, receipt)) => id.session == @session
       and @is_in_session()
       and @awaits(id)
@@ -217,6 +229,10 @@ spec fn Client.is_true(self, receipt: Receipt) -> Bool {
   every number: Int {
     receipt.covers(number) == (number <= @last_number and not @pending.has(number))
   }
+}
+
+fn Client.open_command(self) -> Command {
+  :open(@session_timeout, @session, if @is_ordered { @last_number + 1 } else { none })
 }
 
 fn Client.send_requests(self, numbers: [Int], edit effects: List<Effect>) {

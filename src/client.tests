@@ -119,3 +119,14 @@ test "of the replies to opens, only the first that answers a current one is take
   _ = client.hear(:done(:opened(each(8, 10), 5)))
   expect client.after(1ms) == [request(1, 2, 2, [2], session: 9)]
 }
+
+test "each open of an ordered client names its next request" {
+  var client = Client(3, 2, 10s, is_ordered: true)
+  for number in 1..=3 { client.enqueue(0s, :remove(number)) }
+  expect client.after(1ms) == [:send(0, :open(10s, 0, 1))]
+  _ = client.hear(:done(:opened(5, 0)))
+  expect client.after(1ms) == [request(0, 1, 2, [1, 2]), request(0, 2, 2, [1, 2])]
+  for number in 1..=2 { _ = client.hear(decided(number, :refused(:expired))) }
+  expect client.after(1ms) == [:send(0, :open(10s, 5, 3))]
+  expect client.after(300ms) == [:send(1, :open(10s, 5, 3))]
+}

@@ -94,7 +94,10 @@ spec fn is_genuine(packet: Packet<Payload>, replicas: Replicas) -> Bool {
 pub fn Cluster.new(setup: Setup) -> Cluster {
   Cluster {
     replicas: Replicas(setup.nodes, setup.seed),
-    clients: List.filled(setup.clients, Client(setup.nodes, setup.window, setup.session_timeout)),
+    clients: List.filled_by(
+      setup.clients,
+      id => Client(setup.nodes, setup.window, setup.session_timeout, setup.ordered.has(id)),
+    ),
     network: Network(random.new(setup.seed)),
     clock_errors: List.filled(setup.nodes, 0s),
   }

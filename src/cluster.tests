@@ -95,6 +95,7 @@ test "while a majority is in touch, every edit runs, whichever nodes are out" (
   nodes: ClusterSize,
   window: SmallWindow,
   outage: Outage,
+  is_ordered: Bool,
 ) {
   var rng = random.new(seed), ids = List.filled_by(nodes, id => NodeId(id))
   rng.shuffle(edit ids)
@@ -105,7 +106,8 @@ test "while a majority is in touch, every edit runs, whichever nodes are out" (
     :crash => minority.map(id => Step.crash(id))
   }
 
-  var cluster = Cluster(Setup { nodes, clients: 1, window, session_timeout: 1h, seed })
+  ordered = if is_ordered { Set.of([ClientId(0)]) } else { Set<ClientId>() }
+  var cluster = Cluster(Setup { nodes, clients: 1, window, session_timeout: 1h, seed, ordered })
   start: List<Step> = [:elect(minority[0]), :enqueue(0, :append("milk")), :settle]
   work = List.filled(6, Step.enqueue(0, :append("tea")))
   for step in start + faults + work + [:wait(10s)] {

@@ -24,6 +24,7 @@ table Keyword | usage: Str {
   window      | "window COUNT"
   timeout     | "timeout DURATION"
   seed        | "seed NUMBER"
+  ordered     | "ordered NAME..."
   wait        | "wait DURATION"
   elect       | "elect NODE"
   crash       | "crash NODE"
@@ -64,7 +65,8 @@ fn Script.add_line(edit self, words: [Str], edit clock_shifts: Duration) {
   }
 
   keyword = Keyword.from_name(first) else fail mistake(first, "a setting, a step or a client")
-  if keyword is :nodes | :clients | :window | :timeout | :seed and not @steps.is_empty() {
+  if keyword is :nodes | :clients | :window | :timeout | :seed | :ordered
+      and not @steps.is_empty() {
     fail Mistake { message: "settings go before the first step" }
   }
 
@@ -76,6 +78,10 @@ fn Script.add_line(edit self, words: [Str], edit clock_shifts: Duration) {
       @setup.window = Window.of(number(count)) else fail mistake(count, "1 or more")
     (:timeout, [length]) => @setup.session_timeout = duration(length)
     (:seed, [seed]) => @setup.seed = number(seed)
+    (:ordered, [_, ..]) => for name in words[1..] {
+      client = @find_client(name) else fail mistake(name, "a client")
+      @setup.ordered.add(client)
+    }
     else => {
       step = @parse_step(keyword, words[1..])
       if step is :shift_clock(_, shift) { clock_shifts += shift.abs() }

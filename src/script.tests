@@ -48,6 +48,11 @@ test "every setting and step is read" {
   ]
 }
 
+test "lines that order clients add up" {
+  script = parse("clients ann bo cy\nordered cy ann\nclients di\nordered di ann")
+  expect script.setup.ordered.keys().sorted() == [0, 2, 3]
+}
+
 fn complaint(lines: Str) -> Text {
   _ = parse("clients ann\n{lines}") catch e { return "{e.line}: {e.message}" }
   "none"
@@ -72,6 +77,12 @@ test complaint {
   "clients n7"                       => "2: expected a name that's free, but found `n7`"
   "clock n1 +30000y"                 => "2: clocks can shift by 10,000 years in all"
   "clock n1 -6000y\nclock n1 +6000y" => "3: clocks can shift by 10,000 years in all"
+  "ordered"                          => "2: expected `ordered NAME...`"
+  "ordered ann bo"                   => "2: expected a client, but found `bo`"
+  "ordered bo\nclients bo"           => "2: expected a client, but found `bo`"
+  "ordered n1"                       => "2: expected a client, but found `n1`"
+  "ann remove 0\nordered ann"        => "3: settings go before the first step"
+  "clients ordered"                  => "2: expected a name that's free, but found `ordered`"
   "crash n3\nnodes 2"                => "3: settings go before the first step"
 }
 

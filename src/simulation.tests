@@ -285,3 +285,21 @@ test "a client changes session after a long quiet, and otherwise only after an e
     }
   })
 }
+
+// The list that these edits give if they're made one at a time.
+fn intended_list(changes: [Edit]) -> List<Text> {
+  var items = List<Text>()
+  for change in changes { _ = edits.run(edit items, change) }
+  items
+}
+
+test "twenty mixed edits from an ordered client give the intended list" (seed: Int) {
+  steps =
+    Chaos { seed, clients: 1, requests: 20 }.script().steps.filter(step => step is :enqueue(_, _))
+  var script = one_client(3, seed, steps)
+  script.setup.ordered.add(0)
+  finished = run_quietly(script)
+  changes = steps.filter_map(step => if step is :enqueue(_, change) { change } else { none })
+  expect finished.cluster.nodes()[0].machine.items == intended_list(changes)
+  expect finished.audit.requests.all((_, record) => record.held_at.size <= 1)
+}
