@@ -27,9 +27,15 @@ fn requests(audit: Audit, names: [Text]) -> Text {
   unicode.format_table(rows, [])
 }
 
-// Such as "executed at 5, replayed at 8 9".
+// Such as "held at 5 6, executed at 8, replayed at 9". No copy is held once another has had a
+// verdict.
 fn history(record: Record) -> Text {
   var text = "", previous = ""
+  if not record.held_at.is_empty() {
+    text.add("held at {record.held_at.map(at => "{at}").join(" ")}")
+  }
+
+  if record.dropped_at is some(position) { text.add(", dropped at {position}") }
   for (position, verdict) in record.verdicts {
     kind = words.verdict_kind(verdict)
     if kind != previous {
@@ -71,11 +77,21 @@ fn totals(audit: Audit, state: Machine) -> Text {
     )
     .join(", ")
   requested = audit.requests.size.with_noun("request", "requests")
-  copies = verdicts.size.with_noun("copy", "copies")
+  copies =
+    audit.log.count(((entry, _)) => entry.command is :request(_, _, _)).with_noun("copy", "copies")
   """
     The list on every replica: [{printf.replace_control_chars(state.items.join(", "))}]
     {requested}, {copies} in the log: {counts}.
-    Every rule held.
+    {held_totals(audit)}Every rule held.
 
     """
+}
+
+// A whole line, or nothing if no client is ordered.
+fn held_totals(audit: Audit) -> Text {
+  if audit.ordered.is_empty() { return "" }
+  held = audit.requests.values().filter(record => not record.held_at.is_empty())
+  executed = held.count(record => record.answer() is not none).with_commas()
+  dropped = held.count(record => record.dropped_at is not none).with_commas()
+  "{held.size.with_noun("request", "requests")} held: {executed} executed, {dropped} dropped.\n"
 }
