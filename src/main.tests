@@ -581,3 +581,78 @@ test "the line on held requests is there even if the ordered client sends nothin
     expect output.ends_with("refused.\n0 requests held: 0 executed, 0 dropped.\nEvery rule held.\n")
   })
 }
+
+// The trace's lines that have one of these words, without their times.
+fn traced(source: Str, wanted: [Str]) -> List<Text> {
+  var found = List<Text>()
+  with_tool(() => {
+    for line in run_command("play -", input: source).stdout.lines() {
+      if wanted.any(word => line.contains(word)) { found.push(line[9..]) }
+    }
+  })
+
+  found
+}
+
+test "what a receipt frees stays on its entry's line, held or not" with scenarios {
+  source = """
+    nodes 1
+    clients ann
+    ordered ann
+    ann append a
+    settle
+    delay n1 200ms
+    ann append b
+    wait 20ms
+    isolate ann
+    ann append c
+    wait 5ms
+    heal
+    ann append d
+    wait 20ms
+    """
+  expect traced(source, ["log 6 ", "log 7 "]) == [
+    "log 6 [0.066] ann#4 append d: HELD, waiting for #3",
+    "log 7 [0.366] ann#3 append c: EXECUTED, added at 2; frees #2",
+    "log 7 [0.366] ann#4 append d: EXECUTED, added at 3",
+  ]
+  expect traced("{source}\nwait 200ms\nann append e", ["log 7 "])
+    == ["log 7 [0.291] ann#5 append e: HELD, waiting for #3; frees #2"]
+}
+
+test "each replica lists what it dropped of each session, in rising order" with scenarios {
+  source = """
+    clients ann bo cy
+    ordered ann bo
+    ann append a
+    bo append b
+    cy append c
+    settle
+    isolate ann
+    isolate bo
+    ann append d
+    bo append e
+    wait 20ms
+    heal
+    delay ann 20ms
+    ann append f
+    wait 1ms
+    heal
+    ann append g
+    bo append h
+    wait 100ms
+    clock n1 +1h
+    wait 100ms
+    restart n2
+    """
+  var expiries = List<Text>()
+  for node in ["n1", "n2", "n3"] {
+    expiries += [
+      "{node} expires session 2 at log 14, dropping #3",
+      "{node} expires session 3 at log 14",
+      "{node} expires session 4 at log 14, dropping #3 #4",
+    ]
+  }
+
+  expect traced(source, ["expires"]).sorted() == expiries
+}

@@ -1,7 +1,8 @@
 // Tells the story of a run as it happens.
 import ./audit { Audit }
 import ./cluster { Event }
-import ./machine { Applied, Command, SessionId }
+import ./edits { Edit }
+import ./machine { Applied, Command, RequestId, SessionId, Verdict }
 import ./node { ClientId, Entry, NodeId }
 import ./words
 
@@ -21,16 +22,23 @@ pub fn lines(event: Event, audit: Audit, names: [Text]) -> List<Text> {
     :applied(node, position, entry, applied) => {
       news = applied.expired
         .filter(session => not has_expired_on(audit, session, node))
-        .map(session => "{words.node(node)} expires session {session} at log {position}")
+        .map(
+          session => "{words.node(node)} expires session {session} at log {position}{dropping(applied, session)}"
+        )
       if position <= audit.log.size { return news }
       stamp = words.seconds(entry.stamp - Moment.epoch())
-      ["log {position} [{stamp}] {entry_text(entry, applied, names)}"] + news
+      entry_lines(entry, applied, names).map(line => "log {position} [{stamp}] {line}") + news
     }
   }
 }
 
 fn has_expired_on(audit: Audit, session: SessionId, node: NodeId) -> Bool {
   audit.expiries.get(session) is some(expiry) and expiry.replicas.has(node)
+}
+
+fn dropping(applied: Applied, session: SessionId) -> Text {
+  dropped = applied.dropped.filter(id => id.session == session)
+  if dropped.is_empty() { "" } else { ", dropping {numbers(dropped)}" }
 }
 
 fn sending(command: Command, audit: Audit) -> Text {
@@ -42,17 +50,33 @@ fn sending(command: Command, audit: Audit) -> Text {
   }
 }
 
-fn entry_text(entry: Entry, applied: Applied, names: [Text]) -> Text {
-  client: ClientId = entry.client else return "tick"
-  text = match (entry.command, applied.outcome) {
+// The entry's own line, and then one for each request that it released.
+fn entry_lines(entry: Entry, applied: Applied, names: [Text]) -> List<Text> {
+  client: ClientId = entry.client else return ["tick"]
+  var text = match (entry.command, applied.outcome) {
     (_, :opened(session, _)) => "{names[client]} opens session {session}"
-    (:request(_, change, _), :decided(id, verdict)) => {
-      request = "{words.request(names, client, id.number)} {words.change(change)}"
-      "{request}: {words.verdict_kind(verdict).upper_ascii()}, {words.verdict_detail(verdict)}"
-    }
+    (:request(_, change, _), :decided(id, verdict)) =>
+      request_text(names, client, id, change, verdict_text(verdict))
+    (:request(_, change, _), :held(id, waiting_for)) =>
+      request_text(names, client, id, change, "HELD, waiting for #{waiting_for}")
     else => "receipt from {names[client]}"
   }
 
-  if applied.freed.is_empty() { return text }
-  "{text}; frees {applied.freed.map(id => "#{id.number}").join(" ")}"
+  if not applied.freed.is_empty() { text.add("; frees {numbers(applied.freed)}") }
+  var told: List<Text> = [text]
+  for run in applied.released {
+    told.push(request_text(names, client, run.id, run.change, verdict_text(:executed(run.answer))))
+  }
+
+  told
 }
+
+fn request_text(names: [Text], client: ClientId, id: RequestId, change: Edit, fate: Str) -> Text {
+  "{words.request(names, client, id.number)} {words.change(change)}: {fate}"
+}
+
+fn verdict_text(verdict: Verdict) -> Text {
+  "{words.verdict_kind(verdict).upper_ascii()}, {words.verdict_detail(verdict)}"
+}
+
+fn numbers(ids: [RequestId]) -> Text { ids.map(id => "#{id.number}").join(" ") }
