@@ -6,7 +6,7 @@ import ./client { Window }
 import ./cluster { Count, Setup, Step }
 import ./edits { Edit }
 import ./network { Party, Percent }
-import ./node { NodeId }
+import ./node { ClientId, NodeId }
 import ./script { Script }
 
 pub type Timeout = Duration where it > 0s, "must be above zero"
@@ -21,6 +21,7 @@ pub data Chaos {
   timeout: Timeout = 2s,  // how long a session may be idle
   loss: Percent = 10,     // the percentage of messages that are lost
   repeat: Percent = 10,   // the percentage that arrive twice
+  ordered: Bool = false,  // run each client's edits in the order given
 }
 
 pub Chaos is cli.Cli
@@ -60,6 +61,7 @@ pub fn Chaos.script(self) -> Script {
       window: @window,
       session_timeout: @timeout,
       seed: @seed,
+      ordered: if @ordered { Set.of(List.filled_by(@clients, id => ClientId(id))) } else { Set() },
     },
     client_names: List.filled_by(@clients, id => "c{id + 1}"),
     steps: take writer.steps,

@@ -2,7 +2,7 @@
 import random
 import ./chaos { Chaos }
 import ./edits { Answer, Edit }
-import ./machine { Command, Outcome, RequestId, SessionId, Verdict }
+import ./machine { Command, Outcome, RequestId, Run, SessionId, Verdict }
 import ./network { Percent }
 
 type Few = Int where 1 <= it <= 5
@@ -20,6 +20,9 @@ type Model {
   reported: Set<RequestId> = Set(),
   answers: Map<RequestId, Answer> = Map(),
   timeout: Duration,
+  // Every request that an ordered client sent in the whole run. The model doesn't go by the opens.
+  ordered: List<RequestId>,
+  early_copies: List<(RequestId, Edit)> = [],
 }
 
 fn Model.is_live(self, session: SessionId, now: Moment) -> Bool {
@@ -39,9 +42,44 @@ fn Model.apply(edit self, position: Int, now: Moment, command: Command) -> Outco
     }
     :request(id, change, receipt) => {
       @hear(id.session, now, receipt.through, receipt.missing)
+      if @is_live(id.session, now) and @awaited_by(id) is some(number) {
+        @early_copies.push((id, change))
+        return :held(id, number)
+      }
+
       :decided(id, @decide(id, change, now))
     }
   }
+}
+
+// The lowest number that makes this request early, if one does.
+fn Model.awaited_by(self, id: RequestId) -> Int? {
+  @ordered
+    .filter(other => other.session == id.session and other.number < id.number)
+    .filter(other => not @answers.has(other))
+    .map(other => other.number)
+    .min()
+}
+
+// The requests that were early and haven't run, by number.
+fn Model.held(self, session: SessionId) -> List<RequestId> {
+  @ordered
+    .filter(id => id.session == session and not @answers.has(id))
+    .filter(id => @early_copies.any(((early, _)) => early == id))
+    .sorted_by(id => id.number)
+}
+
+fn Model.release(edit self, session: SessionId, now: Moment) -> List<Run> {
+  var released = List<Run>()
+  for id in @held(session) {
+    if @awaited_by(id) is not none { continue }
+    first_copy = @early_copies.first_where(((early, _)) => early == id) else panic("it was held")
+    change = copy first_copy.1
+    :executed(answer) = @decide(id, change, now) else panic("a held request hasn't run")
+    released.push(Run { id, change, answer })
+  }
+
+  released
 }
 
 fn Model.hear(edit self, session: SessionId, now: Moment, through: Int, missing: Set<Int>) {
@@ -80,13 +118,29 @@ test "every verdict and expiry matches a model that forgets nothing" (
   window: Few,
   loss: Noise,
   repeat: Noise,
+  is_ordered: [Bool; 3],
 ) {
-  finished = run_quietly(Chaos { seed, nodes, window, loss, repeat, timeout: 1s }.script())
-  var model = Model { timeout: 1s }, live = List<SessionId>()
+  var script = Chaos { seed, nodes, window, loss, repeat, timeout: 1s }.script()
+  for client in 0..3 {
+    if is_ordered[client] { script.setup.ordered.add(client) }
+  }
+
+  finished = run_quietly(script)
+  ordered = finished.audit.requests.filter_map((id, record) => if is_ordered[record.client] {
+    id
+  } else {
+    none
+  })
+
+  var model = Model { timeout: 1s, ordered }, live = List<SessionId>()
   for index, (entry, applied) in finished.audit.log {
     expect applied.expired.sorted() == live.filter(id => not model.is_live(id, entry.stamp))
+    expect applied.dropped == applied.expired.flat_map(id => model.held(id))
     live.retain(id => model.is_live(id, entry.stamp))
     expect applied.outcome == model.apply(index + 1, entry.stamp, entry.command)
+    var released = List<Run>()
+    for id in live { released += model.release(id, entry.stamp) }
+    expect applied.released == released
     if entry.command is :open(_, _, _) { live.push(index + 1) }
   }
 
@@ -95,19 +149,25 @@ test "every verdict and expiry matches a model that forgets nothing" (
   }
 }
 
+// Each item is the index of its own step.
+fn only_appends(chaos: Chaos) -> Script {
+  var script = chaos.script()
+  for index, edit step in script.steps {
+    if step is :enqueue(client, _) { step = :enqueue(client, :append("{index}")) }
+  }
+
+  script
+}
+
 // This looks only at what a user can see: the answers that clients heard, and the final list.
 test "an item that was added is there once, and one that was refused at most once" (
   seed: Int,
   nodes: Few,
   clients: Few,
   loss: Noise,
+  ordered: Bool,
 ) {
-  var script = Chaos { seed, nodes, clients, loss, repeat: 30 }.script()
-  for index, edit step in script.steps {
-    if step is :enqueue(client, _) { step = :enqueue(client, :append("{index}")) }
-  }
-
-  finished = run_quietly(script)
+  finished = run_quietly(only_appends(Chaos { seed, nodes, clients, loss, repeat: 30, ordered }))
   items = finished.cluster.nodes()[0].machine.items
   expect Set.of(items).size == items.size and finished.audit.requests.size == 40
   for _, record in finished.audit.requests {
@@ -120,17 +180,39 @@ test "an item that was added is there once, and one that was refused at most onc
   }
 }
 
+test "the final list has each ordered client's items in the order given, across its sessions" (
+  seed: Int,
+  nodes: Few,
+  window: Few,
+  loss: Noise,
+  timeout_ms: TimeoutMs,
+) {
+  chaos = Chaos { seed, nodes, window, loss, repeat: 30, timeout: 1ms * timeout_ms, ordered: true }
+  script = only_appends(chaos)
+  var latest = List.filled(chaos.clients, 0)
+  finished = run_quietly(script)
+  for item in finished.cluster.nodes()[0].machine.items {
+    index = item.to_int() else panic("each item is a number")
+    :enqueue(client, _) = script.steps[index] else panic("each item names its step")
+    expect index > latest[client]
+    latest[client] = index
+  }
+}
+
 test "with a long timeout, every request runs, and a session keeps at most a window of replies" (
   seed: Int,
   window: Few,
   loss: Noise,
+  ordered: Bool,
 ) {
   var saved = Set<RequestId>()
-  finished = run(Chaos { seed, window, loss, timeout: 1h }.script(), (_, event, audit) => {
+  finished = run(Chaos { seed, window, loss, timeout: 1h, ordered }.script(), (_, event, audit) => {
     :applied(_, position, _, applied) = event else return
     if position <= audit.log.size { return }
     for id in applied.freed { saved.swap_remove(id) }
-    if applied.outcome is :decided(id, :executed(_)) {
+
+    // A held request counts too, since its reply is saved when it's released.
+    if applied.outcome is :decided(id, :executed(_)) | :held(id, _) {
       saved.add(id)
       expect saved.count(other => other.session == id.session) <= window
     }
@@ -139,8 +221,11 @@ test "with a long timeout, every request runs, and a session keeps at most a win
   expect finished.audit.requests.count((_, record) => record.answer() is not none) == 40
 }
 
-test "once the clients go quiet, every replica ends with an empty table" (seed: Int) {
-  var script = Chaos { seed }.script()
+test "once the clients go quiet, every replica ends with an empty table" (
+  seed: Int,
+  ordered: Bool,
+) {
+  var script = Chaos { seed, ordered }.script()
   script.steps += [:settle, :wait(2500ms)]
   expect run_quietly(script).cluster.nodes().all(node => node.machine.sessions.is_empty())
 }
@@ -162,6 +247,22 @@ test "made-up runs have replays across leaders, and both kinds of refused retry"
   }
 
   expect across_leaders >= 5 and expired_after_running >= 5 and late_copies >= 5
+}
+
+test "made-up ordered runs have releases across leaders, repeated holds and drops" {
+  var across_leaders = 0, held_again = 0, dropped = 0
+  for seed in 1..=10 {
+    audit = run_quietly(Chaos { seed, ordered: true }.script()).audit
+    for _, record in audit.requests {
+      held_at = record.held_at.first() else continue
+      if record.held_at.size > 1 { held_again += 1 }
+      if record.dropped_at is not none { dropped += 1 }
+      (ran_at, :executed(_)) = record.verdicts[0] else continue
+      if audit.log[ran_at - 1].0.term > audit.log[held_at - 1].0.term { across_leaders += 1 }
+    }
+  }
+
+  expect across_leaders >= 5 and held_again >= 5 and dropped >= 5
 }
 
 fn one_client(nodes: Few, seed: Int, take steps: List<Step>) -> Script {
@@ -221,6 +322,7 @@ test "with only edits and waits, every edit runs, however long the pauses" (
   clients: Few,
   window: Few,
   timeout_ms: TimeoutMs,
+  is_ordered: [Bool; 5],
 ) {
   var rng = random.new(seed), steps = List<Step>()
   for _ in 0..20 {
@@ -231,7 +333,11 @@ test "with only edits and waits, every edit runs, however long the pauses" (
     if pause_ms > 0 { steps.push(:wait(1ms * pause_ms)) }
   }
 
-  setup = cluster.Setup { nodes, clients, window, session_timeout: 1ms * timeout_ms, seed }
+  var setup = cluster.Setup { nodes, clients, window, session_timeout: 1ms * timeout_ms, seed }
+  for client in 0..clients {
+    if is_ordered[client] { setup.ordered.add(client) }
+  }
+
   client_names = List.filled_by(clients, id => "c{id}")
   finished = run_quietly(Script { setup, client_names, steps })
   expect finished.audit.requests.all((_, record) => record.received is some(:executed(_)))

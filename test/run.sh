@@ -7,12 +7,15 @@ expect_requests() {
   requests=$1
   shift
   "$PROGRAM" random --quiet "$@" > out || { echo "failed: random $*"; exit 1; }
-  tail -n 2 out | grep -q "^$requests requests, " || { echo "lost requests: random $*"; exit 1; }
+  case "$*" in *--ordered*) last=3 ;; *) last=2 ;; esac  # Ordering adds a line to the totals.
+  tail -n $last out | grep -q "^$requests requests, " || { echo "lost requests: random $*"; exit 1; }
   [ "$(tail -n 1 out)" = "Every rule held." ]
 }
 
 for seed in $(seq 1 100); do
   expect_requests 40 --seed "$seed" --nodes $((seed % 7 + 1)) --loss $((seed % 50))
+  expect_requests 40 --seed "$seed" --nodes $((seed % 7 + 1)) --loss $((seed % 50)) --ordered
+  tail -n 2 out | grep -q '^[0-9]* requests* held: '
 done
 
 expect_requests 100,000 --requests 100000 --clients 20 --rounds 20
@@ -21,6 +24,12 @@ expect_requests 40 --nodes 101
 expect_requests 40 --loss 100
 expect_requests 40 --repeat 100
 expect_requests 40 --timeout 1us
+
+expect_requests 100,000 --ordered --requests 100000 --clients 20 --rounds 20
+expect_requests 5,000 --ordered --requests 5000 --window 1000
+expect_requests 40 --ordered --loss 100
+expect_requests 40 --ordered --repeat 100
+expect_requests 40 --ordered --timeout 1us
 
 printf 'clients ann\nann append milk\n' | "$PROGRAM" play - > out
 grep -qF 'ann#1 append milk: EXECUTED, added at 0' out
@@ -41,6 +50,6 @@ expect_quick_to_read() {
 
 for line in 'ann append tea' 'ann insert 0 tea' 'ann remove 0' 'wait 1s' 'elect n1' 'crash n1' \
   'restart n1' 'isolate ann' 'deafen n1' 'delay ann 1s' 'partition n1' 'loss 1' 'repeat 1' heal \
-  settle 'clock n1 +1ms'; do
+  settle 'clock n1 +1ms' 'ordered ann'; do
   expect_quick_to_read "$line"
 done
