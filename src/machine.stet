@@ -77,6 +77,17 @@ pub type Machine {
     }
   }
 
+  // In an ordered session, the requests that have run are just those before its next, with no gap.
+  // Only later ones are held, so each is waiting for one that hasn't run.
+  claim every id: RequestId {
+    if @sessions.get(id.session) is some(session) and session.order is some(order) {
+      order.first <= order.next
+        and @history.has(id) == (order.first <= id.number < order.next)
+        and (id.number >= order.first or session.received.covers(id.number))
+        and (id.number > order.next or not order.held.has(id.number))
+    }
+  }
+
 pub fn Machine.new() -> Machine { Machine {} }
 
 pub fn Machine.apply(edit self, stamp: Moment, command: Command) -> Applied {
@@ -86,27 +97,31 @@ pub fn Machine.apply(edit self, stamp: Moment, command: Command) -> Applied {
   claim (result.outcome is :decided(_, _) | :held(_, _)) == (command is :request(_, _, _))
   claim (result.outcome is :opened(_, _)) == (command is :open(_, _, _))
 
-  // The list changes only when a request runs, and then it's for the first time.
-  claim if result.outcome is :decided(id, :executed(answer)) {
-    not (old @history).has(id)
-      and @history == with_runs((old @history).with_entry(id, answer), result.released)
-      and command is :request(asked, change, _)
-      and asked == id
-      and any middle: List<Text> {
-        edits.is_effect(change, old @items, middle, answer)
-          and are_effects(result.released, middle, @items)
-      }
-  } else {
-    @items == old @items and @history == old @history and result.released.is_empty()
+  // A request only runs for the first time, whether or not it was held.
+  claim every id: RequestId {
+    if result.ran(id) is some(answer) {
+      not (old @history).has(id) and @history.get(id) == answer
+    } else {
+      @history.get(id) == (old @history).get(id)
+    }
   }
 
-  // The requests that it releases come straight after its own, by number, and each runs for the
-  // first time, with the edit that was held.
+  // The list changes only when requests run.
+  claim if result.outcome is :decided(id, :executed(answer)) {
+    command is :request(asked, change, _) and asked == id and any middle: List<Text> {
+      edits.is_effect(change, old @items, middle, answer)
+        and are_effects(result.released, middle, @items)
+    }
+  } else {
+    @items == old @items and result.released.is_empty()
+  }
+
+  // The requests that it releases come straight after its own, by number, each with the edit that
+  // was held.
   claim every at, run in result.released {
     command is :request(id, _, _)
       and run.id.session == id.session
       and run.id.number == id.number + 1 + at
-      and not (old @history).has(run.id)
       and (old self).held_edit(run.id) == run.change
   }
 
@@ -192,6 +207,7 @@ pub fn Machine.apply(edit self, stamp: Moment, command: Command) -> Applied {
       decision = session.decide(id, change, edit @items)
       if decision is :decided(_, :executed(answer)) {
         released = session.release(id.session, edit @items)
+        proof with_a_series(@history.with_entry(id, answer), id, released)
         @history = proof_only(with_runs(@history.with_entry(id, answer), released))
       }
 
@@ -212,10 +228,17 @@ pub spec fn Machine.has_reply(self, id: RequestId) -> Bool {
   @sessions.get(id.session) is some(session) and session.replies.has(id.number)
 }
 
-pub spec fn Machine.held_edit(self, id: RequestId) -> Edit? {
-  order = try @sessions.get(id.session)?.order
-  order.held.get(id.number)
+// The request's answer, if this entry ran it.
+pub spec fn Applied.ran(self, id: RequestId) -> Answer? {
+  if @outcome is :decided(decided, :executed(answer)) and decided == id { return answer }
+  @released.first_where(run => run.id == id)?.answer
 }
+
+pub spec fn Machine.held_edit(self, id: RequestId) -> Edit? {
+  (try @sessions.get(id.session)).held_edit(id.number)
+}
+
+pub spec fn Session.held_edit(self, number: Int) -> Edit? { (try @order).held.get(number) }
 
 // Whether making these edits in turn, once each, turns `before` into `after` and gives these
 // answers.
@@ -227,12 +250,32 @@ pub spec fn are_effects(runs: [Run], before: [Text], after: [Text]) -> Bool {
   }
 }
 
-pub spec fn with_runs(
-  history: SpecMap<RequestId, Answer>,
-  runs: [Run],
-) -> SpecMap<RequestId, Answer> {
+spec fn with_runs(history: SpecMap<RequestId, Answer>, runs: [Run]) -> SpecMap<RequestId, Answer> {
   last = runs.last() else return history
   with_runs(history, runs[..runs.size - 1]).with_entry(last.id, last.answer)
+}
+
+// Whether these are the requests that come straight after this one, in order.
+spec fn is_series_after(id: RequestId, runs: [Run]) -> Bool {
+  every at, run in runs {
+    run.id.session == id.session and run.id.number == id.number + 1 + at
+  }
+}
+
+proof fn with_a_series(history: SpecMap<RequestId, Answer>, id: RequestId, runs: [Run]) {
+  require is_series_after(id, runs)
+  decreases runs.size
+  claim every other: RequestId {
+    at = other.number - id.number - 1
+    with_runs(history, runs).get(other)
+      == if other.session == id.session and 0 <= at < runs.size {
+        runs[at].answer
+      } else {
+        history.get(other)
+      }
+  }
+
+  if runs.size > 0 { with_a_series(history, id, runs[..runs.size - 1]) }
 }
 
 // The receipt in this command, if the command comes from that session.
@@ -256,7 +299,18 @@ fn expire(
 ) -> (List<SessionId>, List<RequestId>) {
   expired = sessions.filter_map((id, session) => if session.is_idle(now) { id } else { none })
   if expired.is_empty() { return ([], []) }
-  dropped = expired.flat_map(id => sessions[id].held_requests(id))
+  var dropped = List<RequestId>()
+  for at, id in expired {
+    invariant every request: RequestId {
+      dropped.has(request)
+        == (expired[..at].has(request.session)
+          and sessions.get(request.session) is some(session)
+          and session.held_edit(request.number) is not none)
+    }
+
+    dropped.append(sessions[id].held_requests(id))
+  }
+
   sessions.retain((_, session) => not session.is_idle(now))
   (expired, dropped)
 }
@@ -272,6 +326,10 @@ fn Session.new(timeout: Duration, now: Moment, ordered_from: Int?) -> Session {
 fn Session.is_idle(self, now: Moment) -> Bool { now - @last_heard >= @timeout }
 
 fn Session.held_requests(self, id: SessionId) -> List<RequestId> {
+  claim every request: RequestId {
+    result.has(request) == (request.session == id and @held_edit(request.number) is not none)
+  }
+
   order = @order else return []
   order.held.keys().sorted().map(number => RequestId { session: id, number })
 }
@@ -312,9 +370,35 @@ fn Session.decide(edit self, id: RequestId, change: Edit, edit items: List<Text>
 
 // Runs the held requests whose turn has come.
 fn Session.release(edit self, id: SessionId, edit items: List<Text>) -> List<Run> {
+  claim are_effects(result, old items, items)
+  claim (old self).gives_way_to(self, id, result)
+  claim if @order is some(order) { not order.held.has(order.next) }
+
   var released = List<Run>()
   edit order = @order else return released
+  spec (was, saved) = (order, @replies)
   while order.held.swap_remove(order.next) is some(change) {
+    invariant are_effects(released, old items, items)
+    invariant order.first == was.first and order.next == was.next + released.size
+    invariant every at, run in released {
+      run.id.session == id
+        and run.id.number == was.next + at
+        and was.held.get(run.id.number) == run.change
+    }
+
+    invariant every n: Int {
+      order.held.get(n) == if was.next <= n < order.next { none } else { was.held.get(n) }
+    }
+
+    invariant every n: Int {
+      @replies.get(n)
+        == if was.next <= n < order.next and not @received.covers(n) {
+          released[n - was.next].answer
+        } else {
+          saved.get(n)
+        }
+    }
+
     number = order.next
     order.next += 1
     answer = edits.run(edit items, change)
@@ -325,4 +409,28 @@ fn Session.release(edit self, id: SessionId, edit items: List<Text>) -> List<Run
   }
 
   released
+}
+
+// Whether `after` is this session once it has released these requests.
+spec fn Session.gives_way_to(self, after: Session, id: SessionId, released: [Run]) -> Bool {
+  was = @order else return released.is_empty() and identical(after, self)
+  now = after.order else return false
+  identical(after, Session { ..self, replies: after.replies, order: now })
+    and now.first == was.first
+    and now.next == was.next + released.size
+    and every at, run in released {
+      run.id.session == id
+        and run.id.number == was.next + at
+        and was.held.get(run.id.number) == run.change
+    }
+    and every n: Int {
+      is_released = was.next <= n < now.next
+      now.held.get(n) == (if is_released { none } else { was.held.get(n) })
+        and after.replies.get(n)
+          == if is_released and not @received.covers(n) {
+            released[n - was.next].answer
+          } else {
+            @replies.get(n)
+          }
+    }
 }

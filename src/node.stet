@@ -402,12 +402,21 @@ fn Node.apply_up_to(edit self, position: Size, edit effects: List<Effect>) {
     applied = @machine.apply(entry.stamp, entry.command)
     effects.push(:applied(at + 1, entry, applied))
     if @is_leader() and entry.term == @term and entry.client is some(client) {
+      prove every outcome: Outcome {
+        if raft.gives(applied, outcome) { raft.answers(@log[..at + 1], client, outcome) }
+      }
+
       send_replies(client, applied, edit effects)
     }
   }
 }
 
 fn send_replies(client: ClientId, applied: Applied, edit effects: List<Effect>) {
+  claim (old effects).is_prefix_of(effects)
+  claim every at in old effects.size..effects.size {
+    effects[at] is :reply(to, :done(outcome)) and to == client and raft.gives(applied, outcome)
+  }
+
   if applied.outcome is :held(_, _) { return }
   effects.push(:reply(client, :done(applied.outcome)))
   for run in applied.released {

@@ -24,8 +24,9 @@ fn apply_to_copy(machine: Machine, entry: Entry) -> Replayed? {
 pub spec fn verdict_at(log: [Entry], position: Int, id: RequestId) -> Verdict? {
   if not (1 <= position <= log.size) { return none }
   replayed = try replay(log[..position])
-  :decided(decided, verdict) = (try replayed.last).outcome else return none
-  if decided == id { verdict } else { none }
+  applied = try replayed.last
+  if applied.outcome is :decided(decided, verdict) and decided == id { return verdict }
+  :executed(try applied.ran(id))
 }
 
 pub spec fn answer_in(verdict: Verdict?) -> Answer? {
