@@ -67,6 +67,11 @@ pub type Client {
       or @session == old @session and if @is_in_session() { (old self).is_in_session() }
   }
 
+  // It numbers nothing while it's opening, so the first number that an open names stays right.
+  claim every method {
+    if (old self).is_opening() { @last_number == old @last_number }
+  }
+
   // A number never gets another edit or another session.
   claim every method except [enqueue] { @given == old @given }
   claim every method { (old @sent_in).is_prefix_of(@sent_in) }

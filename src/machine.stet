@@ -125,6 +125,55 @@ pub fn Machine.apply(edit self, stamp: Moment, command: Command) -> Applied {
       and (old self).held_edit(run.id) == run.change
   }
 
+  // Nothing runs in a session that has expired, even at the entry that expires it.
+  claim every id: RequestId {
+    if result.ran(id) is not none { @sessions.has(id.session) }
+  }
+
+  // A request that isn't refused is held just if it's early, and is told of the first number of its
+  // session that hasn't run.
+  claim if command is :request(id, _, _) and result.outcome is not :decided(_, :refused(_)) {
+    if @order_of(id.session) is some(order) and order.next < id.number {
+      result.outcome == :held(id, order.next)
+    } else {
+      result.outcome is :decided(_, _)
+    }
+  }
+
+  // The first held copy's edit is kept until it runs or is dropped, and nothing else is held.
+  claim every id: RequestId {
+    @held_edit(id)
+      == if result.ran(id) is not none or result.dropped.has(id) {
+        none
+      } else if (old self).held_edit(id) is some(first) {
+        some(first)
+      } else if command is :request(asked, change, _)
+          and asked == id
+          and result.outcome is :held(_, _) {
+            some(change)
+          } else {
+            none
+          }
+  }
+
+  // A session is ordered for life or not at all, and its turn moves on once for each request that
+  // runs.
+  claim every id, before in old @sessions {
+    if @sessions.get(id) is some(after) {
+      if before.order is some(was) {
+        after.order is some(now)
+          and now.first == was.first
+          and if result.outcome is :decided(request, :executed(_)) and request.session == id {
+            request.number == was.next and now.next == was.next + 1 + result.released.size
+          } else {
+            now.next == was.next
+          }
+      } else {
+        after.order is none
+      }
+    }
+  }
+
   // A replayed answer is the original.
   claim if result.outcome is :decided(id, :replayed(answer)) { (old @history).get(id) == answer }
 
@@ -233,6 +282,8 @@ pub spec fn Applied.ran(self, id: RequestId) -> Answer? {
   if @outcome is :decided(decided, :executed(answer)) and decided == id { return answer }
   @released.first_where(run => run.id == id)?.answer
 }
+
+pub spec fn Machine.order_of(self, id: SessionId) -> Order? { (try @sessions.get(id)).order }
 
 pub spec fn Machine.held_edit(self, id: RequestId) -> Edit? {
   (try @sessions.get(id.session)).held_edit(id.number)

@@ -2,24 +2,25 @@
 // plays out a story for any state and any entries, and is proved to return true. The program never
 // calls them.
 import ./client { Client, Effect }
-import ./edits { Edit }
-import ./machine { Command, Machine, RequestId }
+import ./edits { Answer, Edit }
+import ./machine { Applied, Command, Machine, RequestId, SessionId }
 import ./node { NodeId, Reply }
 import ./receipts { Receipt }
 
-// Once a request has run, no later copy of it changes the list, and any answer that a copy gets is
-// the original, whatever came between them.
+// Once a request has run, at once or after being held, no later copy of it changes the list, and
+// any answer that a copy gets is the original, whatever came between them.
 pub fn a_retry_is_harmless(
   take machine: Machine,
   first: (Moment, Command),
   between: [(Moment, Command)],
   stamp: Moment,
+  id: RequestId,
   change: Edit,
   receipt: Frozen<Receipt>,
 ) -> Bool {
   claim result
 
-  :decided(id, :executed(original)) = machine.apply(first.0, first.1).outcome else return true
+  original = answer_to(id, machine.apply(first.0, first.1)) else return true
   for (time, command) in between {
     invariant machine.history.get(id) == original
 
@@ -36,7 +37,13 @@ pub fn a_retry_is_harmless(
   is_fair and machine.items == before
 }
 
-// Once a session has expired, its requests are refused and change nothing, whatever came between.
+fn answer_to(id: RequestId, applied: Applied) -> Answer? {
+  if applied.outcome is :decided(decided, :executed(answer)) and decided == id { return answer }
+  applied.released.first_where(run => run.id == id)?.answer
+}
+
+// Once a session has expired, none of its requests runs, held or not. Their copies are refused and
+// change nothing, whatever came between.
 pub fn expiry_is_final(
   take machine: Machine,
   first: (Moment, Command),
@@ -48,16 +55,61 @@ pub fn expiry_is_final(
 ) -> Bool {
   claim result
 
-  if not machine.apply(first.0, first.1).expired.has(id.session) { return true }
+  expiry = machine.apply(first.0, first.1)
+  if not expiry.expired.has(id.session) { return true }
+  if answer_to(id, expiry) is not none { return false }
   for (time, command) in between {
     invariant id.session <= machine.position and not machine.sessions.has(id.session)
 
-    _ = machine.apply(time, command)
+    if answer_to(id, machine.apply(time, command)) is not none { return false }
   }
 
   before = copy machine.items
   outcome = machine.apply(stamp, :request(id, change, receipt)).outcome
   outcome == :decided(id, :refused(:expired)) and machine.items == before
+}
+
+// The requests of an ordered session run by number from its first, with none skipped or repeated,
+// whatever reaches the log and in whatever order.
+pub fn an_ordered_session_keeps_its_order(
+  take machine: Machine,
+  stamp: Moment,
+  timeout: Duration,
+  previous: SessionId,
+  first: Int,
+  later: [(Moment, Command)],
+) -> Bool {
+  claim result
+
+  _ = machine.apply(stamp, :open(timeout, previous, first))
+  session = machine.position
+  var due = first
+  for (time, command) in later {
+    invariant session <= machine.position
+    invariant if machine.sessions.has(session) { machine.order_of(session)?.next == due }
+
+    applied = machine.apply(time, command)
+    if applied.outcome is :decided(id, :executed(_)) and id.session == session {
+      if id.number != due { return false }
+      due += 1
+    }
+
+    spec start = due
+    for at, run in applied.released {
+      invariant due
+        == if applied.outcome is :decided(id, _) and id.session == session {
+          start + at
+        } else {
+          start
+        }
+
+      if run.id.session != session { continue }
+      if run.id.number != due { return false }
+      due += 1
+    }
+  }
+
+  true
 }
 
 // All that can happen to a client.
