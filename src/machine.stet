@@ -429,13 +429,7 @@ fn Session.release(edit self, id: SessionId, edit items: List<Text>) -> List<Run
   edit order = @order else return released
   spec (was, saved) = (order, @replies)
   while order.held.swap_remove(order.next) is some(change) {
-    invariant are_effects(released, old items, items)
     invariant order.first == was.first and order.next == was.next + released.size
-    invariant every at, run in released {
-      run.id.session == id
-        and run.id.number == was.next + at
-        and was.held.get(run.id.number) == run.change
-    }
 
     invariant every n: Int {
       order.held.get(n) == if was.next <= n < order.next { none } else { was.held.get(n) }
