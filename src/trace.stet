@@ -22,9 +22,7 @@ pub fn lines(event: Event, audit: Audit, names: [Text]) -> List<Text> {
     :applied(node, position, entry, applied) => {
       news = applied.expired
         .filter(session => not has_expired_on(audit, session, node))
-        .map(
-          session => "{words.node(node)} expires session {session} at log {position}{dropping(applied, session)}"
-        )
+        .map(session => expiry_text(node, session, position, applied.dropped))
       if position <= audit.log.size { return news }
       stamp = words.seconds(entry.stamp - Moment.epoch())
       entry_lines(entry, applied, names).map(line => "log {position} [{stamp}] {line}") + news
@@ -36,9 +34,10 @@ fn has_expired_on(audit: Audit, session: SessionId, node: NodeId) -> Bool {
   audit.expiries.get(session) is some(expiry) and expiry.replicas.has(node)
 }
 
-fn dropping(applied: Applied, session: SessionId) -> Text {
-  dropped = applied.dropped.filter(id => id.session == session)
-  if dropped.is_empty() { "" } else { ", dropping {numbers(dropped)}" }
+fn expiry_text(node: NodeId, session: SessionId, position: Size, dropped: [RequestId]) -> Text {
+  text = "{words.node(node)} expires session {session} at log {position}"
+  own = dropped.filter(id => id.session == session)
+  if own.is_empty() { text } else { "{text}, dropping {numbers(own)}" }
 }
 
 fn sending(command: Command, audit: Audit) -> Text {
