@@ -7,6 +7,7 @@ replicated table of sessions and saved replies. Each copy of a request that reac
 - **executed,** if it's the first
 - **replayed,** with the original answer, if it has already run
 - **refused,** if its session has expired, or its client has reported that it has the reply
+- **held,** if its client is ordered and an earlier request of its session hasn't run
 
 ## Running it
 
@@ -40,6 +41,41 @@ examples/late-copy.txt show the two kinds of refusal.
 The exit code is 0 if every rule held, 1 if one was broken or the cluster got stuck, 2 for a bad
 script or option, 3 if output was lost, 102 if memory ran out, and 141 if its reader closed the pipe.
 
+## Keeping a client's edits in order
+
+Requests that are in flight together can overtake one another, so `remove 1` may run before the append
+that was given first. `window 1` prevents that, but takes about three times as long. The setting
+`ordered ann` keeps both the order and a full window, and `random --ordered` does that for every client,
+with the same steps as without it. An ordered client sends and retries just as others do, and the
+cluster keeps the order:
+
+- A request is early if a lower-numbered request of its session hasn't run. An edit that was out of
+  range has run. Nothing waits for an earlier session or another client.
+- An early copy is **held** in the replicated session table, so it survives elections and restarts. It
+  leaves the list alone, and gets no reply yet.
+- When a request runs, the held ones that are no longer early run straight after it, by number, at the
+  same log position. The leader that took that entry sends all of the replies.
+- When a session expires, its held requests are **dropped**, and their retries are refused.
+
+In examples/held.txt, a held request outlives its leader:
+
+      0.278  log 5 [0.275] ann#3 remove 1: HELD, waiting for #2
+      0.373  > crash n1
+      ...
+      0.474  ann resends #2 to n2
+      0.490  log 7 [0.483] ann#2 append eggs: EXECUTED, added at 1
+      0.490  log 7 [0.483] ann#3 remove 1: EXECUTED, removed eggs
+
+A drop shows as `n1 expires session 2 at log 9, dropping #5 #6`. The summary gives a request's history,
+such as `held at 5, executed at 7`, and if any client is ordered, it counts the held requests too, each
+once: `2 requests held: 1 executed, 1 dropped.` In its totals, "copies" counts the log's request entries,
+and "executed" every request that ran, held or not.
+
+**An expiry can still leave a gap in a client's edits.** Those that it had sent, and that hadn't run,
+never run. Those that it hadn't sent go on in a new session, in order, so their indexes may no longer
+mean what was intended. The client hears "session expired" for each edit in the gap, and may hear it
+for some that did run.
+
 ## When a first try can be refused
 
 A client that has had no edit waiting or in flight for half its timeout opens a new session for its next
@@ -61,6 +97,7 @@ comment. The nodes are n1, n2 and so on. Every run begins by electing n1, and en
 | Line | What it does |
 |-|-|
 | `clients ann bo` | Names the clients. |
+| `ordered ann bo` | Runs each of these clients' edits in the order given. They have to be named already. Repeats add up. |
 | `nodes 3`, `window 4`, `timeout 2s`, `seed 1` | The other settings, with their defaults. A client keeps up to `window` requests in flight, and its session may be idle for less than `timeout`. |
 | `ann append milk`, `ann insert 0 eggs`, `ann remove 0` | Gives a client an edit to send. Indexes count from 0. |
 | `wait 100ms` | Lets time pass. No other step does, apart from `settle`. |
@@ -80,7 +117,8 @@ off an election. Sessions may expire because of that wait.
 Logs are never compacted, so memory grows with the run, and a restart takes longer as it goes on.
 100,000 requests take about 3 s and 200 MB. Time grows faster than that, as an insert or a remove
 shifts the rest of the list: 400,000 take about 35 s. Each request also costs time in proportion to
-how many its client has in flight, so 10,000 at once take about 20 s.
+how many its client has in flight, so 10,000 at once take about 20 s. An ordered client retries its
+held requests too, so on a lossy network it puts more copies in the log.
 
 ## What's proved, and what's only tested
 
@@ -90,9 +128,10 @@ its messages are lost, repeated or delayed (src/replicas.stet and src/cluster.st
 - All replicas apply one agreed log, in order. It only grows, and a majority always has all of it.
 - A replica's list and session table are just what that log gives, up to the position that it has
   applied, even after a restart. So replicas at the same position are alike, and all expire a session
-  at the same position.
-- A client hears only the verdict of one of its own entries in that log. Two answers to one request
-  never differ, whichever leaders gave them.
+  at the same position, and run or drop a held request at the same position.
+- A client hears only a verdict that one of its own entries in that log gave, to its own request or to
+  one that it released. A held copy gets no reply. Two answers to one request never differ, whichever
+  leaders gave them.
 - A client's session is one that its own entry in that log opened, so no two clients share one.
 - A node sends a vote only to the one candidate that it has recorded for that term, and records one
   only if that candidate's log is as new as its own. One that accepts an append then has just the
@@ -100,14 +139,20 @@ its messages are lost, repeated or delayed (src/replicas.stet and src/cluster.st
 
 **Proved of the list and the session table,** for any log whatever (src/machine.stet,
 src/promises.stet and src/replay.stet):
-- A request changes the list at most once, and nothing else changes it.
+- A request changes the list at most once, held or not, and nothing else changes it.
 - A replayed answer equals the original.
 - A saved reply is kept until a receipt in the log covers it or its session expires, and is freed then.
   The replies that an entry reports as freed are just those that its receipt let go.
 - A session expires at the first entry that finds it idle for its whole timeout, by the log's
   timestamps alone.
-- From then on, its requests are refused and change nothing.
-- A request is refused only if its session is gone or a receipt covers it.
+- From then on, its requests are refused and change nothing, and none that it held ever runs. The
+  requests that an entry reports as dropped are just those that its expired sessions held.
+- A request is refused only if its session is gone or a receipt covers it. An ordered session begins
+  with a receipt for all the numbers before its first.
+- The requests of an ordered session run by number, from the first that its open named, with none
+  skipped.
+- A request that isn't refused is held just if an earlier one of its ordered session hasn't run, and
+  none stays held once they all have. The first copy's edit is kept until it runs or is dropped.
 
 **Proved of a client,** whatever it's told (src/client.stet and src/promises.stet):
 - Its nth edit is only ever sent as request number n, and always in the same session.
@@ -115,6 +160,8 @@ src/promises.stet and src/replay.stet):
   never goes back to one that it has left.
 - The reply to an open from before it took its last session never gives it a session. It takes the
   first reply to a later open, if that session is newer than its last.
+- Its opens ask for order just if it's ordered, and then they name its next request. It opens a session
+  only when every request that it has sent has had a verdict.
 - It passes on at most one verdict for a request, and sends that request no more after that.
 - A receipt that it sends covers just the requests whose verdicts it has passed on.
 
@@ -125,22 +172,27 @@ src/promises.stet and src/replay.stet):
 - A crash keeps a node's term, vote and log whole. There's no real disk to tear a write.
 - The network is proved to forge no message between nodes, and no verdict. That a client's command
   reaches the leader unchanged is left to the audit.
+- Order is proved within a session. That an ordered client's edits also keep their order from one
+  session to the next is left to the audit.
 
 **Checked on every run,** by an audit that watches from outside (src/audit.stet), and not proved: that
 each command in the log is just as its client sent it, that each request is an edit that its client was
-given, that a verdict goes to the client that sent that request, and that no reply is freed before its
-client really has it. The audit also checks again that a term has one leader, that replicas apply the
-same log with the same results, that a client uses only sessions that it opened, that an edit keeps one
-id and runs at most once, that replays match, that sessions expire neither early nor late by the log's
-timestamps, and that their requests are then refused.
+given, that a verdict goes to the client that sent that request, that no reply is freed before its
+client really has it, and that the edits of each client that the script orders run in the order given,
+across all of its sessions. The audit also checks again that a term has one leader, that replicas apply
+the same log with the same results, that a client uses only sessions that it opened, that an edit keeps
+one id and runs at most once, that replays match, that sessions expire neither early nor late by the
+log's timestamps, that their requests are then refused, and that requests are held, released and
+dropped just when they should be.
 
 **Only tested:** that a leader is elected and every request gets a verdict once the faults end, or
-while just a minority of the nodes is down, isolated or partitioned off; that a client leaves its
-session after a quiet of half its timeout, and keeps it after a shorter one; that a script of only
-edits and waits, with a timeout of 200 ms or more, runs every edit; that the log's time is never ahead
-of the fastest that any clock has been, and that slow clocks don't hold it back; that a quiet cluster
-still expires its sessions, and keeps at most a window of replies for each; and the audit itself, the
-scripts, the trace and the summary. Whole runs are compared with a plain model that forgets nothing.
+while just a minority of the nodes is down, isolated or partitioned off; that a leader sends the
+replies to all the requests that its entry releases; that a client leaves its session after a quiet of
+half its timeout, and keeps it after a shorter one; that a script of only edits and waits, with a
+timeout of 200 ms or more, runs every edit; that the log's time is never ahead of the fastest that any
+clock has been, and that slow clocks don't hold it back; that a quiet cluster still expires its
+sessions, and keeps at most a window of replies for each; and the audit itself, the scripts, the trace
+and the summary. Whole runs are compared with a plain model that forgets nothing.
 
 ## The code
 

@@ -62,7 +62,7 @@ pub type Cluster {
   // No step of a script, not even a crash of every node, takes anything from the agreed log.
   claim every method { (old @replicas).agreed().is_prefix_of(@replicas.agreed()) }
 
-  // A client hears only the verdict of one of its own entries in the agreed log.
+  // A client hears only a verdict that one of its own entries in the agreed log gave.
   claim every event in @events {
     if event is :received(client, id, verdict) {
       @replicas.has_answered(client, :decided(id, verdict))

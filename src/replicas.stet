@@ -59,7 +59,7 @@ pub spec fn Replicas.leader_of(self, term: Int) -> NodeId? {
 // True of every message that a node has ever sent.
 pub spec fn Replicas.is_genuine(self, letter: Letter) -> Bool { @past.backs(letter) }
 
-// Whether the agreed log has an entry from this client that had this outcome.
+// Whether the agreed log has an entry from this client that gave this outcome.
 pub spec fn Replicas.has_answered(self, client: ClientId, outcome: Outcome) -> Bool {
   opaque
   raft.tells_of(@agreed(), @agreed().size, :reply(client, :done(outcome)))
