@@ -172,8 +172,8 @@ src/promises.stet and src/replay.stet):
 - A crash keeps a node's term, vote and log whole. There's no real disk to tear a write.
 - The network is proved to forge no message between nodes, and no verdict. That a client's command
   reaches the leader unchanged is left to the audit.
-- Order is proved within a session. That an ordered client's edits also keep their order from one
-  session to the next is left to the audit.
+- Order is proved within an ordered session. That a client which the script orders gets such sessions,
+  and that its edits keep their order from one session to the next, is left to the audit.
 
 **Checked on every run,** by an audit that watches from outside (src/audit.stet), and not proved: that
 each command in the log is just as its client sent it, that each request is an edit that its client was
