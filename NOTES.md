@@ -1,25 +1,30 @@
 # Notes
 
 ## Open questions about the spec
-None.
+- What should `close` do while edits given before it still have no verdict? The ticket doesn't say.
+  Here it waits for them, since closing at once would lose those edits, or free replies that their
+  client doesn't have (rule 3).
 
 ## Rules that must always hold
 1. My request changes the list at most once, however often I retry it and whoever leads.
 2. If my retry is answered, the answer is the one that the request got when it ran.
-3. My reply is kept until I say that I have it, or until my session expires.
+3. My reply is kept until I say that I have it, or until my session expires. A close says that I have
+   them all, so I send one only when I do.
 4. Every replica expires my session at the same log position, and only once it has been idle for its
    whole timeout, by the log's timestamps.
 5. Once my session has expired, its requests are refused, and are never run as new.
 6. An edit that I was told about is never lost: every replica applies the same log in the same order.
 7. Each of my edits is sent under one id of its own, in a session that I opened, and its verdict goes
    to nobody else. An edit that I've sent stays in its session.
-8. If my script has only edits and waits, and a timeout of 200 ms or more, every edit runs, however
-   long I pause.
+8. If my script has only edits, closes and waits, and a timeout of 200 ms or more, every edit runs,
+   however long I pause.
 9. A reply to an open from before I took my last session never gives me a session.
 10. If I'm ordered, those of my edits that run do so in the order that I gave them, whoever leads.
 11. A held edit runs at most once, at the same position on every replica, and never after its session
     has expired.
 12. No edit stays held once all the earlier ones of its session have run.
+13. Every replica closes my session at the same log position, and my close ends no other session.
+14. Once my session is closed, it never comes back, and none of its requests runs.
 
 ## Other rules
 - A session's id is the log position that opened it. A repeated open makes a spare session, which
@@ -29,6 +34,7 @@ None.
 - A client is quiet from when it hears a verdict that leaves it no edit, waiting or in flight, until
   it's given another. After half its timeout or more of that, by simulated time, it opens a new session
   and never uses the old one again. Its request numbers carry on, and the old session is left to expire.
+  A `close` that was given before that edit is still sent first.
 - A client takes the first reply to any of the opens that it has sent since it last took a session. It
   always uses that session, however slow the reply was.
 - An entry expires sessions before its own command runs, so a retry that's exactly a timeout late is
@@ -42,7 +48,8 @@ None.
   Nothing waits for an earlier session or another client.
 - A held copy gets no reply, so its client goes on retrying it. It keeps its session alive, and its
   receipt counts. Nobody is told of a dropped request until a retry of it is refused.
-- In the trace, an entry's line comes first, then the requests that it released, and then any expiries.
+- In the trace, an entry's line comes first, then the requests that it released, then any expiries, and
+  then the session that it closed.
 - A retry is known by its session and number alone. If it carries another edit, that's ignored, even
   while the first copy is held.
 - An edit whose index is out of range counts as executed, and that answer is replayed like any other.
@@ -51,7 +58,7 @@ None.
 - A client retries at once if it's redirected. Otherwise it retries after 300 ms, at each node in turn,
   wherever it was redirected in between.
 - A client that has nothing more to send reports its last replies once. If that's lost, they're kept
-  until its next request or its session's expiry.
+  until its next request or its session's end. If a close is due, it sends that in place of the report.
 - A leader that hears nothing doesn't step down.
 - The log's time never goes back. A leader whose clock is fast expires sessions early. One whose
   clock is behind the log carries on from the last timestamp, by the time that has passed since. If it
