@@ -75,7 +75,7 @@ pub fn Audit.observe(edit self, event: Event) {
       match command {
         :tick | :open(_, _, _) => {}
         :request(id, change, _) => @add_request(client, id, change)
-        :report(session, _) => @check_owner(client, session)
+        :report(session, _) | :close(session) => @check_owner(client, session)
       }
 
       @sent.get_or_insert(client, []).push(command)
@@ -226,7 +226,7 @@ fn Audit.check_drops(edit self, expired: [SessionId], dropped: [RequestId]) {
 
 fn Audit.renew_lease(edit self, command: Command) {
   match command {
-    :tick => {}
+    :tick | :close(_) => {}
     :open(timeout, _, _) => @leases[@log.size] = Lease { timeout, ends: @time + timeout }
     :request(RequestId { session, .. }, _, _) | :report(session, _) => if edit @leases.get(session)
         is some(lease) {

@@ -195,7 +195,7 @@ pub fn Client.receive(
       if verdict is :refused(:expired) { @link = :ending }
       effects.push(:received(id, verdict))
     }
-    :done(:ticked | :held(_, _) | :reported) => {}
+    :done(:ticked | :held(_, _) | :reported | :closed(_) | :already_gone(_)) => {}
   }
 }
 
@@ -226,7 +226,7 @@ spec fn Client.may_send(self, effect: Effect) -> Bool {
       and @is_true(receipt)
     :send(_, :report(session, receipt)) =>
       session == @session and @is_in_session() and @is_true(receipt)
-    :send(_, :tick) | :received(_, _) => false
+    :send(_, :tick | :close(_)) | :received(_, _) => false
   }
 }
 

@@ -17,6 +17,7 @@ pub type Command =
   | open(timeout: Duration, previous: SessionId, ordered_from: Int?)
   | request(RequestId, Edit, Frozen<Receipt>)
   | report(SessionId, Frozen<Receipt>)  // For a client that has no request to carry its receipt.
+  | close(SessionId)
 
 pub type Verdict = executed(Answer) | replayed(Answer) | refused(Refusal)
 
@@ -30,6 +31,8 @@ pub type Outcome =
   | decided(RequestId, Verdict)
   | held(RequestId, waiting_for: Int)  // An earlier request of its ordered session hasn't run.
   | reported
+  | closed(SessionId)
+  | already_gone(SessionId)  // A close found that its session had expired or closed.
 
 // A request that ran.
 pub data Run { id: RequestId, change: Edit, answer: Answer }
@@ -38,8 +41,9 @@ pub data Run { id: RequestId, change: Edit, answer: Answer }
 // requests that were waiting for it.
 pub data Applied {
   expired: List<SessionId>,
-  dropped: List<RequestId> = [],  // The requests that those sessions held, by number in each.
-  freed: List<RequestId> = [],    // The saved replies that the command's receipt let go.
+  // The requests that were held by the sessions that expired or closed, by number in each.
+  dropped: List<RequestId> = [],
+  freed: List<RequestId> = [],  // The saved replies that the command's receipt let go.
   outcome: Outcome,
   released: List<Run> = [],
 }
@@ -243,7 +247,7 @@ pub fn Machine.apply(edit self, stamp: Moment, command: Command) -> Applied {
 
   @position += 1
   @time = max(@time, stamp)
-  (expired, dropped) = expire(edit @sessions, @time)
+  var (expired, dropped) = expire(edit @sessions, @time)
   var freed = List<RequestId>(), released = List<Run>()
   outcome: Outcome = match command {
     :tick => :ticked
@@ -267,6 +271,13 @@ pub fn Machine.apply(edit self, stamp: Moment, command: Command) -> Applied {
     :report(id, receipt) => {
       if edit @sessions.get(id) is some(session) { freed = session.hear(id, receipt, @time) }
       :reported
+    }
+    :close(id) => if @sessions.get(id) is some(session) {
+      dropped.append(session.held_requests(id))
+      @sessions.retain((other, _) => other != id)  // The rest stay in order, for their expiries.
+      :closed(id)
+    } else {
+      :already_gone(id)
     }
   }
 

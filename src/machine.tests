@@ -217,3 +217,37 @@ test "an expiry drops nothing that was released, or that another session holds" 
   expect machine.apply(at(10s), :tick).dropped == [nth(4)]
   expect machine.apply(at(15s), :tick).dropped == [RequestId { session: 5, number: 2 }]
 }
+
+test "a close removes its session, whose requests are then refused, whether or not they had run" {
+  var machine = with_one_session()
+  _ = machine.verdict(request(1, 1, :append("milk")))
+  expect machine.apply(at(10s - 1us), :close(1)) == Applied { expired: [], outcome: :closed(1) }
+  expect machine.sessions.is_empty()
+  expect machine.verdict(request(1, each(1, 2), :append("milk"))) == :refused(:expired)
+  expect machine.apply(at(1h), :tick).expired.is_empty() and machine.items == ["milk"]
+}
+
+test "a close does nothing if its session is gone, even by that entry's own expiry" {
+  var machine = with_one_session()
+  expect machine.apply(at(10s), :close(1)) == Applied { expired: [1], outcome: :already_gone(1) }
+  _ = machine.apply(at(10s), :open(10s, 1, none))
+  expect machine.outcome(:close(1)) == :already_gone(1)
+  expect machine.outcome(:close(3)) == :closed(3)
+  expect machine.outcome(:close(3)) == :already_gone(3)
+}
+
+test "a close leaves the other sessions to expire on time, and in order" {
+  var machine = with_one_session()
+  for _ in 2..=4 { _ = machine.apply(at(0s), :open(10s, 0, none)) }
+  expect machine.outcome(:close(1), time: 9s) == :closed(1)
+  expect machine.apply(at(10s), :tick).expired == [2, 3, 4]
+}
+
+test "a close drops what its session held" {
+  var machine = with_ordered_session()
+  for number in [3, 2] { _ = machine.outcome(request(1, number, :append("eggs"))) }
+  expect machine.apply(at(0s), :close(1))
+    == Applied { expired: [], dropped: [nth(2), nth(3)], outcome: :closed(1) }
+  expect machine.verdict(request(1, 1, :append("milk"))) == :refused(:expired)
+  expect machine.items.is_empty()
+}

@@ -253,6 +253,22 @@ test "a held request gets no reply until the leader that releases it sends one" 
     == [:done(:decided(first, :executed(:added(0)))), :done(:decided(second, :executed(:added(1))))]
 }
 
+test "a close is answered by its leader alone, and outlasts a crash of every node" {
+  var bench = Bench.with_session()
+  bench.submit(0, :close(2))
+  bench.catch_up(0, [0, 1, 2])
+  expect bench.replies == [:done(:closed(2))]
+
+  for edit node in bench.nodes { node.restart() }
+  bench.elect(1, [0, 1, 2])
+  bench.submit(1, add("milk"))
+  bench.submit(1, :close(2))
+  bench.catch_up(1, [0, 1, 2])
+  expect bench.replies[1..]
+    == [:done(:decided(first_request, :refused(:expired))), :done(:already_gone(2))]
+  expect bench.nodes.all(node => node.machine.position == 5 and node.machine.sessions.is_empty())
+}
+
 // Takes one step of a schedule that's far worse than any network's: any node may stand or crash at
 // any time, and any message may be lost, repeated or held back for many terms.
 fn Bench.misbehave(edit self, edit rng: random.Rng, step: Int) {

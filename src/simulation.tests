@@ -18,6 +18,7 @@ type Model {
   items: List<Text> = [],
   heard: List<(SessionId, Moment)> = [],
   reported: Set<RequestId> = Set(),
+  closed: Set<SessionId> = Set(),
   answers: Map<RequestId, Answer> = Map(),
   timeout: Duration,
   // Every request that an ordered client sent in the whole run. The model doesn't go by the opens.
@@ -26,7 +27,7 @@ type Model {
 }
 
 fn Model.is_live(self, session: SessionId, now: Moment) -> Bool {
-  @heard.any(((id, time)) => id == session and now < time + @timeout)
+  not @closed.has(session) and @heard.any(((id, time)) => id == session and now < time + @timeout)
 }
 
 fn Model.apply(edit self, position: Int, now: Moment, command: Command) -> Outcome {
@@ -39,6 +40,11 @@ fn Model.apply(edit self, position: Int, now: Moment, command: Command) -> Outco
     :report(session, receipt) => {
       @hear(session, now, receipt.through, receipt.missing)
       :reported
+    }
+    :close(session) => {
+      if not @is_live(session, now) { return :already_gone(session) }
+      @closed.add(session)
+      :closed(session)
     }
     :request(id, change, receipt) => {
       @hear(id.session, now, receipt.through, receipt.missing)

@@ -45,6 +45,7 @@ fn sending(command: Command, audit: Audit) -> Text {
     :tick => panic("only a leader makes a tick")
     :open(_, _, _) => "sends open"
     :report(_, _) => "sends a receipt"
+    :close(_) => "sends close"
     :request(id, _, _) => "{if audit.requests.has(id) { "resends" } else { "sends" }} #{id.number}"
   }
 }
