@@ -15,6 +15,7 @@ type Link =
   | opening(Attempt)
   | open
   | ending  // The session has expired, but some of its requests still have no verdict.
+  | closing(Attempt)
 
 // The latest try at a command.
 data Attempt { node: NodeId, until_retry: Duration = retry_interval }
@@ -37,6 +38,8 @@ pub type Client {
   pub readonly session: SessionId = 0,  // The latest one, or 0 before the first.
   unsent: Deque<Edit> = Deque(),
   pending: Map<Int, Pending> = Map(),
+  // For each close that isn't done yet, the number of the last edit that was given before it.
+  closes: Deque<Int> = Deque(),
   last_number: Int = 0,  // Numbers carry on across sessions, so each names one edit.
   owes_receipt: Bool = false,
   last_verdict_at: Duration = 0s,
@@ -97,17 +100,27 @@ pub fn Client.enqueue(edit self, now: Duration, take change: Edit) {
   claim @given == old @given + [change]
 
   // After a long quiet, its session might expire before the edit got there.
-  is_quiet = @unfinished() == 0
+  is_quiet = @unfinished() == 0 and @closes.is_empty()
   if is_quiet and (now - @last_verdict_at) * 2 >= @session_timeout { @link = :closed }
 
   @given = proof_only(@given + [change])
   @unsent.push_back(change)
 }
 
+// Ends its session, once every edit so far has had a verdict. Any sooner, it would lose those edits
+// or their replies.
+pub fn Client.close(edit self) {
+  last_edit = @last_number + @unsent.size
+  has_session_to_end = @link is :open or not @unsent.is_empty()
+  if has_session_to_end and @closes.last() != last_edit { @closes.push_back(last_edit) }
+}
+
 // How many of its edits have no verdict yet.
 pub fn Client.unfinished(self) -> Int { @unsent.size + @pending.size }
 
-pub fn Client.is_idle(self) -> Bool { @unfinished() == 0 and not @owes_receipt }
+pub fn Client.is_idle(self) -> Bool {
+  @unfinished() == 0 and @closes.is_empty() and not @owes_receipt
+}
 
 // Lets some time pass, and sends whatever is due.
 pub fn Client.tick(edit self, elapsed: Duration, edit effects: List<Effect>) {
@@ -124,8 +137,19 @@ pub fn Client.tick(edit self, elapsed: Duration, edit effects: List<Effect>) {
     }
   }
 
+  if edit @link is :closing(attempt) {
+    if attempt.renew_if_due(elapsed, edit @search) {
+      effects.push(:send(@search.target, :close(@session)))
+    }
+  }
+
+  if @link is :open and @pending.is_empty() and @is_close_next() {
+    @link = :closing(Attempt { node: @search.target })
+    effects.push(:send(@search.target, :close(@session)))
+  }
+
   // A request is never moved to a new session, where it would look new.
-  if @link is :ending and @pending.is_empty() { @link = :closed }
+  if @link is :ending and @pending.is_empty() { @leave_session() }
   if @link is :closed and not @unsent.is_empty() {
     @link = :opening(Attempt { node: @search.target })
     effects.push(:send(@search.target, @open_command()))
@@ -136,7 +160,7 @@ pub fn Client.tick(edit self, elapsed: Duration, edit effects: List<Effect>) {
     if request.attempt.renew_if_due(elapsed, edit @search) { due.push(number) }
   }
 
-  while @link is :open and @pending.size < @window {
+  while @link is :open and @pending.size < @window and not @is_close_next() {
     change = @unsent.pop_front() else break
     @last_number += 1
     @sent_in = proof_only(@sent_in + [@session])
@@ -178,7 +202,7 @@ pub fn Client.receive(
   match reply {
     :redirect(leader) => {
       @search.target = leader
-      if edit @link is :opening(attempt) { attempt.hurry_if_sent_to(from) }
+      if edit @link is :opening(attempt) | :closing(attempt) { attempt.hurry_if_sent_to(from) }
       for _, edit request in @pending { request.attempt.hurry_if_sent_to(from) }
     }
     // A repeated open makes a spare session, which may have expired by the time its reply arrives.
@@ -195,7 +219,10 @@ pub fn Client.receive(
       if verdict is :refused(:expired) { @link = :ending }
       effects.push(:received(id, verdict))
     }
-    :done(:ticked | :held(_, _) | :reported | :closed(_) | :already_gone(_)) => {}
+    :done(:closed(session) | :already_gone(session)) => {
+      if @link is :closing(_) and session == @session { @leave_session() }
+    }
+    :done(:ticked | :held(_, _) | :reported) => {}
   }
 }
 
@@ -234,6 +261,15 @@ spec fn Client.is_true(self, receipt: Receipt) -> Bool {
   every number: Int {
     receipt.covers(number) == (number <= @last_number and not @pending.has(number))
   }
+}
+
+// Whether it has sent all the edits that were given before a close.
+fn Client.is_close_next(self) -> Bool { @closes.first() == @last_number }
+
+// The session is gone, whether it was closed or expired, so a close of it has nothing left to do.
+fn Client.leave_session(edit self) {
+  if @is_close_next() { _ = @closes.pop_front() }
+  @link = :closed
 }
 
 fn Client.open_command(self) -> Command {

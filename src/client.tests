@@ -130,3 +130,82 @@ test "each open of an ordered client names its next request" {
   expect client.after(1ms) == [:send(0, :open(10s, 5, 3))]
   expect client.after(300ms) == [:send(1, :open(10s, 5, 3))]
 }
+
+test "a close is sent however long the quiet, and is retried as an open is" {
+  var client = quiet_client(10s)
+  expect client.after(1h).is_empty()
+  client.close()
+  expect not client.is_idle() and client.after(1ms) == [:send(0, :close(5))]
+  expect client.after(299ms).is_empty()
+  expect client.after(1ms) == [:send(1, :close(5))]
+  _ = client.hear(:redirect(2), from: 1)
+  expect client.after(1ms) == [:send(2, :close(5))] and not client.is_idle()
+  _ = client.hear(:done(each(:closed(5), :already_gone(5))))
+  expect client.is_idle() and client.after(1h).is_empty()
+}
+
+test "a close waits for the verdicts of all earlier edits, and later edits wait for the close" {
+  var client = busy_client()
+  client.close()
+  client.enqueue(0s, :remove(4))
+  _ = client.hear(decided(1))
+  expect client.after(1ms) == [request(0, 3, 3, [2, 3])]
+  _ = client.hear(decided(3))
+  expect client.after(1ms).is_empty()
+  _ = client.hear(decided(2))
+  expect client.after(1ms) == [:send(0, :close(5))]
+  _ = client.hear(:done(:closed(5)))
+  expect client.after(1ms) == [:send(0, :open(10s, 5, none))]
+  _ = client.hear(:done(:opened(9, 5)))
+  expect client.after(1ms) == [request(0, 4, 4, [4], session: 9)]
+}
+
+test "a client that never had an edit has nothing to close" {
+  var client = Client(3, 2, 10s)
+  client.close()
+  expect client.is_idle() and client.after(1ms).is_empty()
+}
+
+test "a second close does nothing, whenever it's given" {
+  var client = quiet_client(10s)
+  for _ in 0..2 { client.close() }
+  expect client.after(1ms) == [:send(0, :close(5))]
+  client.close()
+  _ = client.hear(:done(:closed(5)))
+  client.close()
+  expect client.is_idle() and client.after(1h).is_empty()
+}
+
+test "a client that hears of an expiry sends no close, even one that was waiting" {
+  var client = quiet_client(10s)
+  client.enqueue(1s, :remove(2))
+  _ = client.after(1ms)
+  if each(true, false) { client.close() }
+  _ = client.hear(decided(2, :refused(:expired)))
+  client.close()
+  expect client.after(1ms).is_empty()
+  client.close()
+  expect client.is_idle() and client.after(1h).is_empty()
+}
+
+test "a close ends the session that the edits before it moved to after an expiry" {
+  var client = busy_client()
+  client.close()
+  for number in 1..=2 { _ = client.hear(decided(number, :refused(:expired))) }
+  expect client.after(1ms) == [:send(0, :open(10s, 5, none))]
+  _ = client.hear(:done(:opened(9, 5)))
+  expect client.after(1ms) == [request(0, 3, 3, [3], session: 9)]
+  _ = client.hear(:done(:decided(RequestId { session: 9, number: 3 }, :executed(:added(0)))))
+  expect client.after(1ms) == [:send(0, :close(9))]
+
+  // Only the answer to this close will do.
+  _ = client.hear(:done(each(:closed(5), :already_gone(5), :opened(10, 5), :reported)))
+  expect client.after(300ms) == [:send(1, :close(9))]
+}
+
+test "an edit after a long quiet doesn't cancel the close before it" {
+  var client = quiet_client(10s)
+  client.close()
+  client.enqueue(6s, :remove(2))
+  expect client.after(1ms) == [:send(0, :close(5))]
+}
