@@ -27,6 +27,7 @@ pub data Setup {
 
 pub type Step =
   | enqueue(ClientId, Edit)
+  | close(ClientId)
   | wait(Duration)
   | elect(NodeId)  // The node stands for election at once, if it's running. It may not win.
   | crash(NodeId)
@@ -120,6 +121,7 @@ pub fn Cluster.play<E>(edit self, step: Step, observe: fn(Duration, Event) fails
   observe(@now, :step(step))
   match step {
     :enqueue(id, change) => @clients[id].enqueue(@now, change)
+    :close(id) => @clients[id].close()
     :wait(duration) => {
       end = @now + duration
       while @now < end { @advance(observe) }

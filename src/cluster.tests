@@ -144,3 +144,25 @@ test "a leader that hears nothing holds up all work" {
   expect run([:fault(:deafen(:node(0))), :enqueue(0, :append("tea")), :wait(10s)])
     == ([:refused(:expired)], ["milk"])
 }
+
+test "settling waits for a close, whatever became of its first try" {
+  trouble = each(
+    Step.heal,
+    Step.crash(0),
+    Step.fault(:partition([0])),
+    Step.fault(:isolate(ann)),
+    Step.fault(:deafen(ann)),
+  )
+  var cluster = Cluster(Setup { clients: 1, session_timeout: 1h, seed: each(1..=5) })
+  start: List<Step> = [:elect(0), :enqueue(0, :append("milk")), :settle]
+  for step in start + [trouble, :close(0), :wait(20ms), :settle] {
+    cluster.play(step, (_, _) => {})
+  }
+
+  expect cluster.nodes().all(node => node.machine.sessions.is_empty())
+}
+
+test "a close doesn't cost a client the reply that it's still waiting for" {
+  expect run([:fault(:deafen(ann)), :enqueue(0, :append("tea")), :close(0), :wait(100ms)])
+    == ([:replayed(:added(1))], ["milk", "tea"])
+}

@@ -47,6 +47,7 @@ pub fn verdict_detail(verdict: Verdict) -> Text {
 pub fn step(names: [Text], step: Step) -> Text {
   match step {
     :enqueue(client, edit_made) => "{names[client]} {change(edit_made)}"
+    :close(client) => "{names[client]} close"
     :wait(length) => "wait {length}"
     :elect(id) => "elect {node(id)}"
     :crash(id) => "crash {node(id)}"
