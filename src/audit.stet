@@ -3,7 +3,7 @@
 // that it checks, and should stay that way.
 import ./cluster { Event }
 import ./edits { Answer, Edit }
-import ./machine { Applied, Command, RequestId, SessionId, Verdict }
+import ./machine { Applied, Command, Outcome, RequestId, SessionId, Verdict }
 import ./node { ClientId, Entry, Node, NodeId }
 
 pub table Rule    | text: Str {
@@ -12,7 +12,7 @@ pub table Rule    | text: Str {
   at_most_once    | "a request ran twice"
   same_answer     | "a replayed answer wasn't the original"
   timely_expiry   | "a session expired too early or too late"
-  stays_expired   | "an expired session's request wasn't refused"
+  stays_ended     | "an expired or closed session's request wasn't refused"
   fair_refusal    | "a request was refused for no good reason"
   safe_freeing    | "a reply was freed before its client had it"
   committed_reply | "a client was told something that isn't in the log"
@@ -25,6 +25,9 @@ pub table Rule    | text: Str {
   true_release    | "an edit was released that wasn't held"
   timely_release  | "a request stayed held after its turn had come"
   true_drop       | "an expiry didn't drop just the requests that were held"
+  true_close      | "a close didn't end just its own session, if that was live"
+  wanted_close    | "a session was closed before its client had finished with it"
+  new_session     | "an edit that was given after a close went in the old session"
 }
 
 // All that has happened to one request.
@@ -38,20 +41,22 @@ pub data Record {
   received: Verdict? = none,
 }
 
-// Which replicas have expired a session. One that did so anywhere but at `position` breaks a rule.
-pub data Expiry { position: Size, replicas: Set<NodeId> = Set() }
+pub type Fate = expired | closed
 
-// What the log's commands and timestamps say of a session that hasn't expired.
+// Which replicas have ended a session. One that did so anywhere but at `position` breaks a rule.
+pub data Ending { fate: Fate, position: Size, replicas: Set<NodeId> = Set() }
+
+// What the log's commands and timestamps say of a session that hasn't ended.
 data Lease { timeout: Duration, ends: Moment }
 
 // An edit that a client was given, and the session that it has been sent in, if any.
-data Given { change: Edit, session: SessionId? = none }
+data Given { change: Edit, session: SessionId? = none, precedes_close: Bool = false }
 
 pub type Audit {
   // This comes from the script, since a client might fail to ask for its order.
   pub readonly ordered: Set<ClientId>,
   pub readonly requests: Map<RequestId, Record> = Map(),
-  pub readonly expiries: Map<SessionId, Expiry> = Map(),
+  pub readonly endings: Map<SessionId, Ending> = Map(),
   // Each position as it was first applied, by any replica.
   pub readonly log: List<(Entry, Applied)> = [],
   leaders: Map<Int, NodeId> = Map(),
@@ -69,6 +74,9 @@ pub fn Audit.new(take ordered: Set<ClientId>) -> Audit { Audit { ordered } }
 pub fn Audit.observe(edit self, event: Event) {
   match event {
     :step(:enqueue(client, change)) => @given.get_or_insert(client, []).push(Given { change })
+    :step(:close(client)) => if edit @given.get(client) is some(edits) {
+      edits[edits.size - 1].precedes_close = true
+    }
     :step(_) => {}
     :elected(node, term) => check(@leaders.get_or_insert(term, node) == node, :one_leader)
     :sent(client, _, command) => {
@@ -84,7 +92,8 @@ pub fn Audit.observe(edit self, event: Event) {
       if position > @log.size { @add_to_log(entry, applied) }
       (first_entry, first_applied) = @log.get(position - 1) else fail Rule.same_log
       check(entry == first_entry and applied == first_applied, :same_log)
-      for session in applied.expired { @expiries[session].replicas.add(node) }
+      for session in applied.expired { @endings[session].replicas.add(node) }
+      if applied.outcome is :closed(session) { @endings[session].replicas.add(node) }
     }
     :received(client, id, verdict) => {
       edit record = @requests.get(id) else fail Rule.own_reply
@@ -123,6 +132,10 @@ fn Audit.add_request(edit self, client: ClientId, id: RequestId, change: Edit) {
   edit given = edits.get(id.number - 1) else fail Rule.one_id
   check(given.change == change and (given.session is none or given.session == id.session), :one_id)
   given.session = id.session
+  if edits.get(id.number - 2) is some(previous) and previous.precedes_close {
+    check(previous.session != id.session, :new_session)
+  }
+
   _ = @requests.get_or_insert_by(id, () => Record { client, change })
 }
 
@@ -137,6 +150,7 @@ fn Audit.add_to_log(edit self, entry: Entry, applied: Applied) {
   @check_expiries(entry.stamp, applied.expired)
   @check_drops(applied.expired, applied.dropped)
   @renew_lease(entry.command)
+  @check_close(entry, applied.outcome)
   for id in applied.freed {
     check(@requests.get(id)?.received is not none, :safe_freeing)
   }
@@ -161,12 +175,12 @@ fn Audit.add_to_log(edit self, entry: Entry, applied: Applied) {
 
 fn Audit.add_verdict(edit self, id: RequestId, verdict: Verdict) {
   edit record = @requests[id]
-  has_expired = @expiries.has(id.session)
-  if has_expired { check(verdict == :refused(:expired), :stays_expired) }
+  has_ended = @endings.has(id.session)
+  if has_ended { check(verdict == :refused(:expired), :stays_ended) }
   match verdict {
     :executed(_) => check(record.answer() is none, :at_most_once)
     :replayed(answer) => check(record.answer() == answer, :same_answer)
-    :refused(:expired) => check(has_expired, :fair_refusal)
+    :refused(:expired) => check(has_ended, :fair_refusal)
     :refused(:already_received) => check(record.received is not none, :fair_refusal)
   }
 
@@ -179,7 +193,7 @@ fn Audit.add_verdict(edit self, id: RequestId, verdict: Verdict) {
 }
 
 fn Audit.add_held(edit self, id: RequestId, waiting_for: Int) {
-  check(not @expiries.has(id.session), :stays_expired)
+  check(not @endings.has(id.session), :stays_ended)
   check(@ordered.has(@requests[id].client) and @is_early(id), :fair_holding)
   awaited = RequestId { ..id, number: waiting_for }
   check(@is_yet_to_run(awaited) and not @is_early(awaited), :fair_holding)
@@ -209,7 +223,7 @@ fn Audit.check_expiries(edit self, stamp: Moment, expired: [SessionId]) {
   @time = max(@time, stamp)
   for session in expired {
     check(@leases.swap_remove(session) is some(lease) and lease.ends <= @time, :timely_expiry)
-    @expiries[session] = Expiry { position: @log.size }
+    @endings[session] = Ending { fate: :expired, position: @log.size }
   }
 
   check(@leases.all((_, lease) => @time < lease.ends), :timely_expiry)
@@ -222,6 +236,33 @@ fn Audit.check_drops(edit self, expired: [SessionId], dropped: [RequestId]) {
   }
 
   for session in expired { check(@held.all(id => id.session != session), :true_drop) }
+}
+
+fn Audit.check_close(edit self, entry: Entry, outcome: Outcome) {
+  if entry.command is :close(session) and entry.client is some(client) {
+    if @leases.swap_remove(session) is none {
+      return check(outcome == :already_gone(session), :true_close)
+    }
+
+    check(outcome == :closed(session), :true_close)
+    check(@has_finished_with(client, session), :wanted_close)
+    @endings[session] = Ending { fate: :closed, position: @log.size }
+  } else {
+    check(outcome is not :closed(_) | :already_gone(_), :true_close)
+  }
+}
+
+// Whether the client was given a close straight after the session's last edit, and has heard a
+// verdict for every edit in it. So a close never has a held request to drop.
+fn Audit.has_finished_with(self, client: ClientId, session: SessionId) -> Bool {
+  edits = @given.get(client) else return false
+  first = edits.partition_point(given => given.session is some(used) and used < session)
+  end = edits.partition_point(given => given.session is some(used) and used <= session)
+  for at in first..end {
+    if @requests.get(RequestId { session, number: at + 1 })?.received is none { return false }
+  }
+
+  first < end and edits[end - 1].precedes_close
 }
 
 fn Audit.renew_lease(edit self, command: Command) {

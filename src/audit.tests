@@ -1,6 +1,6 @@
 // Real nodes never break a rule, so these tests forge the events of ones that do.
 import random
-import ./machine { Outcome, Run }
+import ./machine { Run }
 import ./receipts { Receipt }
 
 const id = RequestId { session: 1, number: 1 }
@@ -73,7 +73,7 @@ test "each broken rule is caught" {
   expect broken_by([ticked(4)]) == :same_log
   expect broken_by([decided(3, ran)]) == :at_most_once
   expect broken_by([decided(3, :replayed(:added(1)))]) == :same_answer
-  expect broken_by([expiry, decided(4, :replayed(:added(0)))]) == :stays_expired
+  expect broken_by([expiry, decided(4, :replayed(:added(0)))]) == :stays_ended
   expect broken_by([decided(3, :refused(each(:expired, :already_received)))]) == :fair_refusal
   expect broken_by([ticked(3, freed: [id])]) == :safe_freeing
   expect broken_by([:received(0, id, :executed(:added(1)))]) == :committed_reply
@@ -258,5 +258,53 @@ test "a request that's held or released after its session has expired is caught"
   }
 
   after = each(held(5, 3, 2), Event.applied(0, 5, entry(:tick), late))
-  expect broken_in_order([held(3, 3, 2), dropped(4, [3]), after]) == :stays_expired
+  expect broken_in_order([held(3, 3, 2), dropped(4, [3]), after]) == :stays_ended
+}
+
+fn closed(position: Size, outcome: Outcome = :closed(1), node: NodeId = 0) -> Event {
+  :applied(node, position, entry(:close(1)), Applied { expired: [], outcome })
+}
+
+// As `broken_by`, once the client has heard its verdict, been given a close and sent that.
+fn broken_in_closing(events: [Event]) -> Rule? {
+  start: List<Event> = [:received(0, id, ran), :step(:close(0)), :sent(0, 0, :close(1))]
+  broken_by(start + events)
+}
+
+test "a fair close passes, with its repeat and a late copy" {
+  events: List<Event> = [
+    closed(3),
+    closed(3, node: 1),
+    closed(4, :already_gone(1)),
+    decided(5, :refused(:expired)),
+    ticked(6, 10s),
+  ]
+  expect broken_in_closing(events) is none
+  expect broken_in_closing([ticked(3, 10s, expired: [1]), closed(4, :already_gone(1))]) is none
+}
+
+test "a close that's missed, repeated, of another session or by another entry is caught" {
+  expect broken_in_closing([closed(3, each(:already_gone(1), :closed(2), :ticked))]) == :true_close
+  expect broken_in_closing([closed(3), closed(4)]) == :true_close
+  expect broken_in_closing([ticked(3, 10s, expired: [1]), closed(4)]) == :true_close
+  expect broken_in_closing([logged(3, entry(:tick), :closed(1))]) == :true_close
+  expect broken_in_closing([closed(3), closed(3, :already_gone(1), node: 1)]) == :same_log
+  expect broken_by([:sent(1, 0, :close(1))]) == :own_session
+  expect broken_by([closed(3)]) == :true_entry
+}
+
+test "a close that wasn't given, or that comes before an earlier edit's verdict, is caught" {
+  early: List<Event> = [:sent(0, 0, :close(1)), closed(3)]
+  heard: List<Event> = [:received(0, id, ran)]
+  expect broken_by(heard + early) == :wanted_close
+  expect broken_by([Event.step(:close(0))] + early) == :wanted_close
+  expect broken_by(heard + [:step(:enqueue(0, :append("tea"))), :step(:close(0))] + early)
+    == :wanted_close
+}
+
+test "a closed session that's used again, or that comes back, is caught" {
+  expect broken_in_closing([:step(:enqueue(0, :append("tea"))), sent(0, nth(2), "tea")])
+    == :new_session
+  expect broken_in_closing([closed(3), decided(4, each(ran, :replayed(:added(0))))]) == :stays_ended
+  expect broken_in_closing([closed(3), ticked(4, 10s, expired: [1])]) == :timely_expiry
 }

@@ -61,8 +61,9 @@ fn sessions(audit: Audit, state: Machine, names: [Text]) -> Text {
 }
 
 fn session_state(audit: Audit, state: Machine, id: SessionId) -> Text {
-  if audit.expiries.get(id) is some(expiry) {
-    return "expired at {expiry.position} on {words.nodes(expiry.replicas.keys().sorted())}"
+  if audit.endings.get(id) is some(ending) {
+    replicas = words.nodes(ending.replicas.keys().sorted())
+    return "{ending.fate.name} at {ending.position} on {replicas}"
   }
 
   "live, with {state.sessions[id].replies.size.with_noun("saved reply", "saved replies")}"

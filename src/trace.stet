@@ -21,7 +21,7 @@ pub fn lines(event: Event, audit: Audit, names: [Text]) -> List<Text> {
     ]
     :applied(node, position, entry, applied) => {
       news = applied.expired
-        .filter(session => not has_expired_on(audit, session, node))
+        .filter(session => not has_ended_on(audit, session, node))
         .map(session => expiry_text(node, session, position, applied.dropped))
       if position <= audit.log.size { return news }
       stamp = words.seconds(entry.stamp - Moment.epoch())
@@ -30,8 +30,8 @@ pub fn lines(event: Event, audit: Audit, names: [Text]) -> List<Text> {
   }
 }
 
-fn has_expired_on(audit: Audit, session: SessionId, node: NodeId) -> Bool {
-  audit.expiries.get(session) is some(expiry) and expiry.replicas.has(node)
+fn has_ended_on(audit: Audit, session: SessionId, node: NodeId) -> Bool {
+  audit.endings.get(session) is some(ending) and ending.replicas.has(node)
 }
 
 fn expiry_text(node: NodeId, session: SessionId, position: Size, dropped: [RequestId]) -> Text {
