@@ -60,7 +60,12 @@ pub fn parse(source: [u8]) -> Script {
 fn Script.add_line(edit self, words: [Str], edit clock_shifts: Duration) {
   first = words.first() else return
   if @find_client(first) is some(client) {
-    @steps.push(:enqueue(client, parse_edit(words[1..])))
+    @steps.push(match words[1..] {
+      ["close"] => :close(client)
+      ["close", extra, ..] => fail mistake(extra, "nothing after `close`")
+      else => :enqueue(client, parse_edit(words[1..]))
+    })
+
     return
   }
 

@@ -10,6 +10,7 @@ test "every setting and step is read" {
     bo append oat milk  # Another.
     ann insert 0 C#
     ann remove 1
+    bo close
     wait 1.5s
     elect n5
     crash n1
@@ -31,6 +32,7 @@ test "every setting and step is read" {
     :enqueue(1, :append("oat milk")),
     :enqueue(0, :insert(0, "C#")),
     :enqueue(0, :remove(1)),
+    :close(1),
     :wait(1500ms),
     :elect(4),
     :crash(0),
@@ -62,6 +64,7 @@ test complaint {
   "bo append tea"                    => "2: expected a setting, a step or a client, but found `bo`"
   "ann append"                       => "2: expected `append ITEM`, `insert INDEX ITEM` or `remove INDEX`"
   "ann remove -1"                    => "2: expected an index, from 0, but found `-1`"
+  "ann close now"                    => "2: expected nothing after `close`, but found `now`"
   "crash n4"                         => "2: expected a node from n1 to n3, but found `n4`"
   "crash n0"                         => "2: expected a node from n1 to n3, but found `n0`"
   "crash"                            => "2: expected `crash NODE`"
@@ -88,4 +91,9 @@ test complaint {
 
 test "a script that an editor saved with a byte-order mark is read" {
   expect parse("\u{feff}clients ann\r\nann remove 0\r\n") == parse("clients ann\nann remove 0\n")
+}
+
+test "a client or an item may still be called close" {
+  expect parse("clients close\nclose append close\nclose close # Goodbye.").steps
+    == [:enqueue(0, :append("close")), :close(0)]
 }

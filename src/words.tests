@@ -5,6 +5,7 @@ test "a step is shown as a script has it" {
     "ann append oat milk",
     "ann insert 0 tea",
     "ann remove 1",
+    "ann close",
     "wait 1.5s",
     "elect n2",
     "crash n1",

@@ -50,6 +50,6 @@ expect_quick_to_read() {
 
 for line in 'ann append tea' 'ann insert 0 tea' 'ann remove 0' 'wait 1s' 'elect n1' 'crash n1' \
   'restart n1' 'isolate ann' 'deafen n1' 'delay ann 1s' 'partition n1' 'loss 1' 'repeat 1' heal \
-  settle 'clock n1 +1ms' 'ordered ann'; do
+  settle 'clock n1 +1ms' 'ordered ann' 'ann close'; do
   expect_quick_to_read "$line"
 done
