@@ -875,3 +875,24 @@ test "a word after `close` exits with 2" with scenarios {
     }
   })
 }
+
+test "a replica tells of a close after that entry's expiries, and not again when it restarts"
+    with scenarios {
+  source = """
+    nodes 1
+    clients ann bo
+    bo append a
+    wait 1s
+    ann append b
+    settle
+    wait 989ms
+    ann close
+    settle
+    restart n1
+    """
+  expect traced(source, ["closes", "expires"]) == [
+    "log 8 [2.036] ann closes session 5",
+    "n1 expires session 2 at log 8",
+    "n1 closes session 5 at log 8",
+  ]
+}

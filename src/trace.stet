@@ -7,8 +7,8 @@ import ./node { ClientId, Entry, NodeId }
 import ./words
 
 // The lines for an event, given the audit of all that came before it. A log entry is told once,
-// when it commits. An expiry is told for each replica, so that a reader can compare their
-// positions.
+// when it commits. An expiry or a close is told for each replica, so that a reader can compare
+// their positions.
 pub fn lines(event: Event, audit: Audit, names: [Text]) -> List<Text> {
   match event {
     :step(step) => ["> {words.step(names, step)}"]
@@ -20,9 +20,13 @@ pub fn lines(event: Event, audit: Audit, names: [Text]) -> List<Text> {
       "{names[client]} hears #{id.number}: {words.verdict_detail(verdict)}",
     ]
     :applied(node, position, entry, applied) => {
-      news = applied.expired
+      var news = applied.expired
         .filter(session => not has_ended_on(audit, session, node))
         .map(session => expiry_text(node, session, position, applied.dropped))
+      if applied.outcome is :closed(session) and not has_ended_on(audit, session, node) {
+        news.push("{words.node(node)} closes session {session} at log {position}")
+      }
+
       if position <= audit.log.size { return news }
       stamp = words.seconds(entry.stamp - Moment.epoch())
       entry_lines(entry, applied, names).map(line => "log {position} [{stamp}] {line}") + news
@@ -55,6 +59,8 @@ fn entry_lines(entry: Entry, applied: Applied, names: [Text]) -> List<Text> {
   client: ClientId = entry.client else return ["tick"]
   var text = match (entry.command, applied.outcome) {
     (_, :opened(session, _)) => "{names[client]} opens session {session}"
+    (_, :closed(session)) => "{names[client]} closes session {session}"
+    (_, :already_gone(session)) => "{names[client]} closes session {session}: already gone"
     (:request(_, change, _), :decided(id, verdict)) =>
       request_text(names, client, id, change, verdict_text(verdict))
     (:request(_, change, _), :held(id, waiting_for)) =>
