@@ -126,7 +126,23 @@ test "every verdict and expiry matches a model that forgets nothing" (
   repeat: Noise,
   is_ordered: [Bool; 3],
 ) {
-  var script = Chaos { seed, nodes, window, loss, repeat, timeout: 1s }.script()
+  script = Chaos { seed, nodes, window, loss, repeat, timeout: 1s }.script()
+  expect_model_agrees(script, is_ordered)
+  expect_model_agrees(with_closes(script), is_ordered)
+}
+
+// `random` makes up no closes, so this puts one after some of a script's steps.
+fn with_closes(script: Script) -> Script {
+  var rng = random.new(script.setup.seed), steps = List<Step>()
+  for step in script.steps {
+    steps.push(step)
+    if rng.chance(0.2) { steps.push(:close(rng.below(script.setup.clients))) }
+  }
+
+  Script { ..script, steps }
+}
+
+fn expect_model_agrees(take script: Script, is_ordered: [Bool; 3]) {
   for client in 0..3 {
     if is_ordered[client] { script.setup.ordered.add(client) }
   }
@@ -144,6 +160,7 @@ test "every verdict and expiry matches a model that forgets nothing" (
     expect applied.dropped == applied.expired.flat_map(id => model.held(id))
     live.retain(id => model.is_live(id, entry.stamp))
     expect applied.outcome == model.apply(index + 1, entry.stamp, entry.command)
+    live.retain(id => not model.closed.has(id))
     var released = List<Run>()
     for id in live { released += model.release(id, entry.stamp) }
     expect applied.released == released
@@ -322,7 +339,7 @@ test "an idle session lasts no longer than its timeout, whoever leads and howeve
 
 type TimeoutMs = Int where 200 <= it <= 2000
 
-test "with only edits and waits, every edit runs, however long the pauses" (
+test "with only edits, closes and waits, every edit runs, however long the pauses" (
   seed: Int,
   nodes: Few,
   clients: Few,
@@ -345,9 +362,11 @@ test "with only edits and waits, every edit runs, however long the pauses" (
   }
 
   client_names = List.filled_by(clients, id => "c{id}")
-  finished = run_quietly(Script { setup, client_names, steps })
-  expect finished.audit.requests.all((_, record) => record.received is some(:executed(_)))
-  expect finished.cluster.nodes()[0].machine.items.size == 20
+  script = Script { setup, client_names, steps }
+  for finished in [run_quietly(script), run_quietly(with_closes(script))] {
+    expect finished.audit.requests.all((_, record) => record.received is some(:executed(_)))
+    expect finished.cluster.nodes()[0].machine.items.size == 20
+  }
 }
 
 // What can be seen of one client from outside, and so which sessions it may use.
@@ -414,4 +433,61 @@ test "twenty mixed edits from an ordered client give the intended list" (seed: I
   changes = steps.filter_map(step => if step is :enqueue(_, change) { change } else { none })
   expect finished.cluster.nodes()[0].machine.items == intended_list(changes)
   expect finished.audit.requests.all((_, record) => record.held_at.size <= 1)
+}
+
+// This goes by the script alone. The timeout is too long for any session to expire.
+test "whatever the faults, a close costs no edit, and ends just the session of those before it" (
+  seed: Int,
+  nodes: Few,
+  window: Few,
+  loss: Noise,
+  ordered: Bool,
+) {
+  chaos = Chaos { seed, nodes, window, loss, repeat: 30, timeout: 1h, ordered }
+  script = with_closes(only_appends(chaos))
+  finished = run_quietly(script)
+  var session_of = Map<(Int, Int), SessionId>()
+  for id, record in finished.audit.requests {
+    expect record.received is some(:executed(_) | :replayed(_))
+    session_of[(record.client, id.number)] = id.session
+  }
+
+  var numbers = List.filled(chaos.clients, 0), current = Map<Int, SessionId>()
+  var closed = Set<SessionId>()
+  for step in script.steps {
+    if step is :enqueue(client, _) {
+      numbers[client] += 1
+      session = session_of[(client, numbers[client])]
+      expect current.get_or_insert(client, session) == session and not closed.has(session)
+    }
+
+    if step is :close(client) and current.swap_remove(client) is some(session) {
+      closed.add(session)
+    }
+  }
+
+  expect Set.of(finished.audit.endings.keys()) == closed
+  for node in finished.cluster.nodes() {
+    expect node.machine.items.size == 40
+    expect closed.all(session => not node.machine.sessions.has(session))
+    expect current.all((_, session) => node.machine.sessions.has(session))
+  }
+}
+
+test "made-up runs with closes have repeated ones, ones that come too late, and late copies" {
+  var repeated = 0, too_late = 0, late_copies = 0
+  for seed in 1..=10 {
+    audit = run_quietly(with_closes(Chaos { seed, timeout: 1s }.script())).audit
+    for (_, applied) in audit.log {
+      match applied.outcome {
+        :already_gone(id) if audit.endings[id].fate is :closed => repeated += 1
+        :already_gone(_) => too_late += 1
+        :decided(id, :refused(:expired)) if audit.endings[id.session].fate is :closed =>
+          late_copies += 1
+        else => {}
+      }
+    }
+  }
+
+  expect repeated >= 5 and too_late >= 5 and late_copies >= 5
 }

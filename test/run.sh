@@ -34,6 +34,12 @@ expect_requests 40 --ordered --timeout 1us
 printf 'clients ann\nann append milk\n' | "$PROGRAM" play - > out
 grep -qF 'ann#1 append milk: EXECUTED, added at 0' out
 
+# 100,000 sessions, each with one edit and a close, all given at once.
+{ printf 'clients ann\ntimeout 1h\n'; yes 'ann append tea
+ann close' | head -n 200000; } | "$PROGRAM" play --quiet - > out
+[ "$(grep -c ' closed at [0-9]* on n1 n2 n3$' out)" = 100000 ]
+grep -q '^100,000 requests, .*: 100,000 executed, ' out
+
 code=0
 printf 'crash n9\n' | "$PROGRAM" play - > out 2> err || code=$?
 [ "$code" = 2 ]
