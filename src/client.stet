@@ -43,10 +43,11 @@ pub type Client {
   last_number: Int = 0,  // Numbers carry on across sessions, so each names one edit.
   owes_receipt: Bool = false,
   last_verdict_at: Duration = 0s,
-  // Every edit that it was given, and the session of each that has a number, in order. Only the
-  // proofs keep these.
+  // Every edit that it was given, and the session of each that has a number, in order, and how many
+  // edits came before each close that it was given. Only the proofs keep these.
   given: ProofOnly<List<Edit>> = proof_only([]),
   sent_in: ProofOnly<List<SessionId>> = proof_only([]),
+  closed_after: ProofOnly<List<Int>> = proof_only([]),
 }
   // The nth edit that it's given is request number n.
   claim @sent_in.size == @last_number and @given.size == @last_number + @unsent.size
@@ -57,8 +58,34 @@ pub type Client {
       and @sent_in[number - 1] == @session
   }
 
-  claim if @link is :closed | :opening(_) { @pending.is_empty() }
+  claim if @link is :closed | :opening(_) | :closing(_) { @pending.is_empty() }
   claim if @is_opening() { not @unsent.is_empty() }
+
+  // An edit that's given after a close goes in a later session than the one before it.
+  claim every number in @closed_after {
+    if 1 <= number < @last_number { @sent_in[number - 1] < @sent_in[number] }
+  }
+
+  // That's because a close keeps its place among the edits, until their session has been left.
+  claim every session in @sent_in { session <= @session }
+  claim every number in @closed_after {
+    number < @last_number
+      or @closes.items().has(number)
+      or number == @last_number and (@link is not :open or @sent_in.last() != @session)
+  }
+
+  claim every at, number in @closes.items() {
+    @closed_after.has(number)
+      and @last_number <= number <= @given.size
+      and every later in at + 1..@closes.size { number < @closes.items()[later] }
+  }
+
+  // It only closes the session of the edit that came just before the close.
+  claim if @link is :open and @unsent.is_empty() { @sent_in.last() == @session }
+  claim if @link is :closing(_) { @closes.first() == @last_number }
+  claim if @closes.first() == @last_number {
+    @sent_in.last() == @session and @link is :open | :ending | :closing(_)
+  }
 
   // It uses no session but one that it was told of.
   claim @session >= 0 and if @is_in_session() { @session > 0 }
@@ -78,6 +105,8 @@ pub type Client {
   // A number never gets another edit or another session.
   claim every method except [enqueue] { @given == old @given }
   claim every method { (old @sent_in).is_prefix_of(@sent_in) }
+
+  claim every method except [close] { @closed_after == old @closed_after }
 
   // Once a request has had its verdict, it's never pending again.
   claim every method {
@@ -110,7 +139,10 @@ pub fn Client.enqueue(edit self, now: Duration, take change: Edit) {
 // Ends its session, once every edit so far has had a verdict. Any sooner, it would lose those edits
 // or their replies.
 pub fn Client.close(edit self) {
+  claim @closed_after == old @closed_after + [@given.size]
+
   last_edit = @last_number + @unsent.size
+  @closed_after = proof_only(@closed_after + [last_edit])
   has_session_to_end = @link is :open or not @unsent.is_empty()
   if has_session_to_end and @closes.last() != last_edit { @closes.push_back(last_edit) }
 }
@@ -235,7 +267,8 @@ spec fn Client.awaits(self, id: RequestId) -> Bool {
 }
 
 // A request goes out only while it has no verdict, and with its number's own edit and session. A
-// receipt covers just the requests that have had a verdict.
+// receipt covers just the requests that have had a verdict. A close goes out only once every edit
+// before it has had one.
 spec fn Client.may_send(self, effect: Effect) -> Bool {
   match effect {
     :send(_, :open(timeout, previous, ordered_from)) => timeout == @session_timeout
@@ -253,7 +286,12 @@ spec fn Client.may_send(self, effect: Effect) -> Bool {
       and @is_true(receipt)
     :send(_, :report(session, receipt)) =>
       session == @session and @is_in_session() and @is_true(receipt)
-    :send(_, :tick | :close(_)) | :received(_, _) => false
+    :send(_, :close(session)) => session == @session
+      and @sent_in.last() == session
+      and @closed_after.has(@last_number)
+      and @pending.is_empty()
+      and not @is_in_session()
+    :send(_, :tick) | :received(_, _) => false
   }
 }
 
@@ -268,6 +306,8 @@ fn Client.is_close_next(self) -> Bool { @closes.first() == @last_number }
 
 // The session is gone, whether it was closed or expired, so a close of it has nothing left to do.
 fn Client.leave_session(edit self) {
+  proved require @pending.is_empty() and @link is :ending | :closing(_)
+
   if @is_close_next() { _ = @closes.pop_front() }
   @link = :closed
 }

@@ -100,6 +100,7 @@ pub fn Machine.apply(edit self, stamp: Moment, command: Command) -> Applied {
   // Only a request gets a verdict or is held, and only an open is told of a session.
   claim (result.outcome is :decided(_, _) | :held(_, _)) == (command is :request(_, _, _))
   claim (result.outcome is :opened(_, _)) == (command is :open(_, _, _))
+  claim (result.outcome is :closed(_) | :already_gone(_)) == (command is :close(_))
 
   // A request only runs for the first time, whether or not it was held.
   claim every id: RequestId {
@@ -129,7 +130,7 @@ pub fn Machine.apply(edit self, stamp: Moment, command: Command) -> Applied {
       and (old self).held_edit(run.id) == run.change
   }
 
-  // Nothing runs in a session that has expired, even at the entry that expires it.
+  // Nothing runs in a session that has ended, even at the entry that ends it.
   claim every id: RequestId {
     if result.ran(id) is not none { @sessions.has(id.session) }
   }
@@ -191,21 +192,30 @@ pub fn Machine.apply(edit self, stamp: Moment, command: Command) -> Applied {
   }
 
   // A session expires at the first entry that finds it idle for its whole timeout.
-  claim every id, session in old @sessions {
-    @sessions.has(id) == (@time - session.last_heard < session.timeout)
-  }
-
   claim every id: SessionId {
-    result.expired.has(id) == ((old @sessions).has(id) and not @sessions.has(id))
+    result.expired.has(id)
+      == ((old @sessions).get(id) is some(session)
+        and @time - session.last_heard >= session.timeout)
   }
 
-  // `dropped` names each request that those sessions held, and no others.
+  // Nothing ends a session but its expiry, or its own close.
+  claim every id, _ in old @sessions {
+    @sessions.has(id) == not (result.expired.has(id) or command == :close(id))
+  }
+
+  // Expiry comes first, so a close may find its session gone.
+  claim if command is :close(id) {
+    was_live = (old @sessions).has(id) and not result.expired.has(id)
+    result.outcome == if was_live { :closed(id) } else { :already_gone(id) }
+  }
+
+  // `dropped` names each request that the ended sessions held, and no others.
   claim every id: RequestId {
     result.dropped.has(id)
       == ((old self).held_edit(id) is not none and not @sessions.has(id.session))
   }
 
-  // A new session has a new id, so one that has expired never comes back.
+  // A new session has a new id, so one that has expired or closed never comes back.
   claim every id, _ in @sessions {
     (old @sessions).has(id) or id == @position and command is :open(_, _, _)
   }

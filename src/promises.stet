@@ -42,9 +42,9 @@ fn answer_to(id: RequestId, applied: Applied) -> Answer? {
   applied.released.first_where(run => run.id == id)?.answer
 }
 
-// Once a session has expired, none of its requests runs, held or not. Their copies are refused and
-// change nothing, whatever came between.
-pub fn expiry_is_final(
+// Once a session has expired or closed, it never comes back, and none of its requests runs, held or
+// not. Their copies are refused and change nothing, whatever came between.
+pub fn an_ending_is_final(
   take machine: Machine,
   first: (Moment, Command),
   between: [(Moment, Command)],
@@ -55,9 +55,9 @@ pub fn expiry_is_final(
 ) -> Bool {
   claim result
 
-  expiry = machine.apply(first.0, first.1)
-  if not expiry.expired.has(id.session) { return true }
-  if answer_to(id, expiry) is not none { return false }
+  ending = machine.apply(first.0, first.1)
+  if not ending.expired.has(id.session) and ending.outcome != :closed(id.session) { return true }
+  if answer_to(id, ending) is not none { return false }
   for (time, command) in between {
     invariant id.session <= machine.position and not machine.sessions.has(id.session)
 
@@ -66,7 +66,25 @@ pub fn expiry_is_final(
 
   before = copy machine.items
   outcome = machine.apply(stamp, :request(id, change, receipt)).outcome
-  outcome == :decided(id, :refused(:expired)) and machine.items == before
+  outcome == :decided(id, :refused(:expired))
+    and machine.items == before
+    and not machine.sessions.has(id.session)
+}
+
+// To the list and to every other session, a close is just the passing of time.
+pub fn a_close_touches_nothing_else(
+  take machine: Machine,
+  stamp: Moment,
+  closed: SessionId,
+  other: SessionId,
+) -> Bool {
+  claim result
+
+  var idle = copy machine
+  _ = idle.apply(stamp, :tick)
+  _ = machine.apply(stamp, :close(closed))
+  machine.items == idle.items
+    and machine.sessions.get(other) == if other == closed { none } else { idle.sessions.get(other) }
 }
 
 // The requests of an ordered session run by number from its first, with none skipped or repeated,
@@ -113,7 +131,7 @@ pub fn an_ordered_session_keeps_its_order(
 }
 
 // All that can happen to a client.
-pub type Input = enqueue(Duration, Edit) | tick(Duration) | receive(Duration, NodeId, Reply)
+pub type Input = enqueue(Duration, Edit) | close | tick(Duration) | receive(Duration, NodeId, Reply)
 
 // The reply to an open gives its client a session just if it has taken none since it sent that
 // open, and the session is newer than its last, whatever else came between.
@@ -140,6 +158,7 @@ pub fn only_a_current_open_gives_a_session(
 
     match input {
       :enqueue(now, change) => sender.enqueue(now, change)
+      :close => sender.close()
       :tick(time) => sender.tick(time, edit effects)
       :receive(now, from, reply) => sender.receive(now, from, reply, edit effects)
     }
