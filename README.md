@@ -6,7 +6,7 @@ replicated table of sessions and saved replies. Each copy of a request that reac
 
 - **executed,** if it's the first
 - **replayed,** with the original answer, if it has already run
-- **refused,** if its session has expired, or its client has reported that it has the reply
+- **refused,** if its session has expired or closed, or its client has reported that it has the reply
 - **held,** if its client is ordered and an earlier request of its session hasn't run
 
 ## Running it
@@ -76,12 +76,40 @@ never run. Those that it hadn't sent go on in a new session, in order, so their 
 mean what was intended. The client hears "session expired" for each edit in the gap, and may hear it
 for some that did run.
 
+## Closing a session
+
+A client that has finished needn't wait to expire. The step `ann close` ends ann's session:
+
+- The close waits until every edit that was given before it has a verdict, so it loses no edit and no
+  reply. It's then sent, however long the client has been quiet, and retried until it's answered.
+- At its log position, every replica removes the session, with all that's kept for it. A late copy of
+  one of its requests is refused as "session expired".
+- If the session has already expired or closed, the close takes a position and is answered, but does
+  nothing else.
+- A client sends nothing if it never had an edit, has had none since its last `close`, or has heard
+  that its latest session expired.
+- Edits that are given after a `close` wait for its answer, and go in a new session. Their numbers
+  carry on.
+
+In examples/closed.txt, the answer to a close is lost:
+
+      0.174  ann sends close to n1
+      0.183  log 5 [0.177] ann closes session 2
+      0.183  n1 closes session 2 at log 5
+      ...
+      0.482  ann sends close to n1
+      0.491  log 6 [0.485] ann closes session 2: already gone
+
+The summary gives the session's state as `closed at 5 on n1 n2 n3`. A close isn't a request, so it has no
+number, and the totals don't count it. It ends only the client's latest session: one that the client
+left after a quiet, or a spare one from a repeated open, still has to expire. `random` makes up no closes.
+
 ## When a first try can be refused
 
 A client that has had no edit waiting or in flight for half its timeout opens a new session for its next
-one. So if a script has only edits and waits, and a timeout of 200 ms or more, every edit runs. But the
-cluster can't tell a first try from a retry, and still refuses one whose session has expired by the time
-that it reaches the log. That can happen when:
+one. So if a script has only edits, closes and waits, and a timeout of 200 ms or more, every edit runs.
+But the cluster can't tell a first try from a retry, and still refuses one whose session has expired by
+the time that it reaches the log. That can happen when:
 
 - a fault holds up the edit, or those ahead of it in the client's window
 - the client's last verdict was slow to arrive, since its quiet counts only from when it heard that
@@ -100,6 +128,7 @@ comment. The nodes are n1, n2 and so on. Every run begins by electing n1, and en
 | `ordered ann bo` | Runs each of these clients' edits in the order given. They have to be named already. Repeats add up. |
 | `nodes 3`, `window 4`, `timeout 2s`, `seed 1` | The other settings, with their defaults. A client keeps up to `window` requests in flight, and its session may be idle for less than `timeout`. |
 | `ann append milk`, `ann insert 0 eggs`, `ann remove 0` | Gives a client an edit to send. Indexes count from 0. |
+| `ann close` | Has a client end its session, once its earlier edits have their verdicts. |
 | `wait 100ms` | Lets time pass. No other step does, apart from `settle`. |
 | `elect n2` | The node stands for election now, if it's running. It loses if its log is behind. |
 | `crash n1`, `restart n1` | A node keeps its term, its vote and its log, and rebuilds the rest. |
@@ -109,7 +138,7 @@ comment. The nodes are n1, n2 and so on. Every run begins by electing n1, and en
 | `partition n1 n2` | Cuts these nodes off from the other nodes. Clients reach both sides. Partitions add up. |
 | `heal` | Ends every `isolate`, `deafen`, `delay` and `partition`. |
 | `loss 10`, `repeat 10` | That percentage of messages is lost, or arrives again up to 3 s later. |
-| `settle` | Ends all network faults, restarts what's down, and waits until every request has a verdict and every replica has caught up. |
+| `settle` | Ends all network faults, restarts what's down, and waits until every request has a verdict, every close is answered and every replica has caught up. |
 
 **`deafen` on the leader can stop all work until `heal`.** It doesn't step down, and its heartbeats hold
 off an election. Sessions may expire because of that wait.
@@ -127,8 +156,8 @@ its messages are lost, repeated or delayed (src/replicas.stet and src/cluster.st
 - A term has at most one leader.
 - All replicas apply one agreed log, in order. It only grows, and a majority always has all of it.
 - A replica's list and session table are just what that log gives, up to the position that it has
-  applied, even after a restart. So replicas at the same position are alike, and all expire a session
-  at the same position, and run or drop a held request at the same position.
+  applied, even after a restart. So replicas at the same position are alike, and all expire or close a
+  session at the same position, and run or drop a held request at the same position.
 - A client hears only a verdict that one of its own entries in that log gave, to its own request or to
   one that it released. A held copy gets no reply. Two answers to one request never differ, whichever
   leaders gave them.
@@ -141,12 +170,15 @@ its messages are lost, repeated or delayed (src/replicas.stet and src/cluster.st
 src/promises.stet and src/replay.stet):
 - A request changes the list at most once, held or not, and nothing else changes it.
 - A replayed answer equals the original.
-- A saved reply is kept until a receipt in the log covers it or its session expires, and is freed then.
+- A saved reply is kept until a receipt in the log covers it or its session ends, and is freed then.
   The replies that an entry reports as freed are just those that its receipt let go.
 - A session expires at the first entry that finds it idle for its whole timeout, by the log's
-  timestamps alone.
-- From then on, its requests are refused and change nothing, and none that it held ever runs. The
-  requests that an entry reports as dropped are just those that its expired sessions held.
+  timestamps alone. Nothing else ends it but a close that names it.
+- A close removes its session, if that's still live after the entry's expiries. To the list and to every
+  other session, it's just the passing of time.
+- Once a session has expired or closed, it never comes back, its requests are refused and change
+  nothing, and none that it held ever runs. The requests that an entry reports as dropped are just those
+  that were held by the sessions that it ended.
 - A request is refused only if its session is gone or a receipt covers it. An ordered session begins
   with a receipt for all the numbers before its first.
 - The requests of an ordered session run by number, from the first that its open named, with none
@@ -164,6 +196,9 @@ src/promises.stet and src/replay.stet):
   only when every request that it has sent has had a verdict.
 - It passes on at most one verdict for a request, and sends that request no more after that.
 - A receipt that it sends covers just the requests whose verdicts it has passed on.
+- It sends a close only if it was given one, only for the session of the edit just before that, and only
+  once it has passed on a verdict for every earlier edit. An edit that's given after a close goes in a
+  later session.
 
 **Where the proofs stop.**
 - They say that nothing wrong happens, and not that anything does. A cluster that never elected a
@@ -182,14 +217,16 @@ client really has it, and that the edits of each client that the script orders r
 across all of its sessions. The audit also checks again that a term has one leader, that replicas apply
 the same log with the same results, that a client uses only sessions that it opened, that an edit keeps
 one id and runs at most once, that replays match, that sessions expire neither early nor late by the
-log's timestamps, that their requests are then refused, and that requests are held, released and
-dropped just when they should be.
+log's timestamps, that a close ends its session only once its client has finished with it, that an
+ended session's requests are refused, and that requests are held, released and dropped just when they
+should be.
 
 **Only tested:** that a leader is elected and every request gets a verdict once the faults end, or
 while just a minority of the nodes is down, isolated or partitioned off; that a leader sends the
-replies to all the requests that its entry releases; that a client leaves its session after a quiet of
-half its timeout, and keeps it after a shorter one; that a script of only edits and waits, with a
-timeout of 200 ms or more, runs every edit; that the log's time is never ahead of the fastest that any
+replies to all the requests that its entry releases; that a close is sent, and retried until it's
+answered, unless its client has no session to end; that a client leaves its session after a quiet of
+half its timeout, and keeps it after a shorter one; that a script of only edits, closes and waits, with
+a timeout of 200 ms or more, runs every edit; that the log's time is never ahead of the fastest that any
 clock has been, and that slow clocks don't hold it back; that a quiet cluster still expires its
 sessions, and keeps at most a window of replies for each; and the audit itself, the scripts, the trace
 and the summary. Whole runs are compared with a plain model that forgets nothing.
