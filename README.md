@@ -151,6 +151,9 @@ held requests too, so on a lossy network it puts more copies in the log.
 
 ## What's proved, and what's only tested
 
+A client sends an *open* to get a session. A request's *verdict* is that it was executed, replayed or
+refused. A *receipt* is a client's report of the requests whose replies it no longer needs.
+
 **Proved of the log,** for a cluster of any size, whatever the crashes, clocks and timers, and however
 its messages are lost, repeated or delayed (src/replicas.stet and src/cluster.stet):
 - A term has at most one leader.
@@ -158,9 +161,9 @@ its messages are lost, repeated or delayed (src/replicas.stet and src/cluster.st
 - A replica's list and session table are just what that log gives, up to the position that it has
   applied, even after a restart. So replicas at the same position are alike, and all expire or close a
   session at the same position, and run or drop a held request at the same position.
-- A client hears only a verdict that one of its own entries in that log gave, to its own request or to
-  one that it released. A held copy gets no reply. Two answers to one request never differ, whichever
-  leaders gave them.
+- Every verdict that a client hears comes from one of its own entries in that log. It's for that entry's
+  request, or for a held one that the entry released. A held copy gets no reply.
+- Two answers to one request never differ, whichever leaders gave them.
 - A client's session is one that its own entry in that log opened, so no two clients share one.
 - A node sends a vote only to the one candidate that it has recorded for that term, and records one
   only if that candidate's log is as new as its own. One that accepts an append then has just the
@@ -179,57 +182,70 @@ src/promises.stet and src/replay.stet):
 - Once a session has expired or closed, it never comes back, its requests are refused and change
   nothing, and none that it held ever runs. The requests that an entry reports as dropped are just those
   that were held by the sessions that it ended.
-- A request is refused only if its session is gone or a receipt covers it. An ordered session begins
-  with a receipt for all the numbers before its first.
+- A request is refused only if its session is gone or a receipt covers it. An ordered session treats
+  all the numbers before its first as covered.
 - The requests of an ordered session run by number, from the first that its open named, with none
   skipped.
-- A request that isn't refused is held just if an earlier one of its ordered session hasn't run, and
-  none stays held once they all have. The first copy's edit is kept until it runs or is dropped.
+- Unless it's refused, a request of an ordered session is held exactly while an earlier one hasn't run.
+  No other request is held. The first copy's edit is kept until it runs or is dropped.
 
 **Proved of a client,** whatever it's told (src/client.stet and src/promises.stet):
 - Its nth edit is only ever sent as request number n, and always in the same session.
 - It sends requests and receipts only in the latest session that it has taken from a reply, and
   never goes back to one that it has left.
-- The reply to an open from before it took its last session never gives it a session. It takes the
-  first reply to a later open, if that session is newer than its last.
-- Its opens ask for order just if it's ordered, and then they name its next request. It opens a session
-  only when every request that it has sent has had a verdict.
-- It passes on at most one verdict for a request, and sends that request no more after that.
-- A receipt that it sends covers just the requests whose verdicts it has passed on.
-- It sends a close only if it was given one, only for the session of the edit just before that, and only
-  once it has passed on a verdict for every earlier edit. An edit that's given after a close goes in a
-  later session.
+- Once it has taken a session, it ignores the replies to all the opens that it sent before. For its next
+  session, it takes the first reply to a later open that offers a newer one.
+- An ordered client's opens ask for order, starting at its next request. Other clients' opens don't.
+- It hears at most one verdict for a request, and never sends that request again afterward.
+- However long a request has been in flight, the client doesn't give up on it, and no reply but its own
+  verdict ends the wait.
+- Its receipts cover all the requests that it has sent, apart from those still in flight, and no others.
+- It opens or closes a session only when it has no request in flight.
+- It sends a close only if it was given one, and only for the session of the edit just before
+  that. An edit that's given after a close goes in a later session.
 
 **Where the proofs stop.**
 - They say that nothing wrong happens, and not that anything does. A cluster that never elected a
   leader or a client that never sent would pass most of them, so progress is only tested.
-- They don't rule out a panic, such as a number that overflows, or running out of memory.
+- It isn't proved that a client keeps its requests in flight when it's given another edit or a close.
+  So the rule that a receipt, an open or a close waits for the earlier verdicts rests partly on tests,
+  and for receipts and closes, on the audit.
+- Expiry is proved for the timeout that a session's open carries. That this is the script's `timeout`
+  is only tested.
+- The proofs don't rule out a panic, such as a number that overflows, or running out of memory.
 - A crash keeps a node's term, vote and log whole. There's no real disk to tear a write.
 - The network is proved to forge no message between nodes, and no verdict. That a client's command
   reaches the leader unchanged is left to the audit.
 - Order is proved within an ordered session. That a client which the script orders gets such sessions,
   and that its edits keep their order from one session to the next, is left to the audit.
 
-**Checked on every run,** by an audit that watches from outside (src/audit.stet), and not proved: that
-each command in the log is just as its client sent it, that each request is an edit that its client was
-given, that a verdict goes to the client that sent that request, that no reply is freed before its
-client really has it, and that the edits of each client that the script orders run in the order given,
-across all of its sessions. The audit also checks again that a term has one leader, that replicas apply
-the same log with the same results, that a client uses only sessions that it opened, that an edit keeps
-one id and runs at most once, that replays match, that sessions expire neither early nor late by the
-log's timestamps, that a close ends its session only once its client has finished with it, that an
+**Checked on every run,** by an audit that watches from outside (src/audit.stet), and not proved:
+- Each command in the log is just as its client sent it, and each request is an edit that its client
+  was given.
+- A verdict goes to the client that sent that request.
+- No reply is freed before its client really has it, and a close ends a session only once its client
+  has heard a verdict for every edit in it.
+- The edits of each client that the script orders run in the order given, across all of its sessions.
+
+The audit also checks again that a term has one leader, that replicas apply the same log with the same
+results, that a client uses only sessions that it opened, that an edit keeps one id and runs at most
+once, that replays match, that sessions expire neither early nor late by the log's timestamps, that an
 ended session's requests are refused, and that requests are held, released and dropped just when they
 should be.
 
-**Only tested:** that a leader is elected and every request gets a verdict once the faults end, or
-while just a minority of the nodes is down, isolated or partitioned off; that a leader sends the
-replies to all the requests that its entry releases; that a close is sent, and retried until it's
-answered, unless its client has no session to end; that a client leaves its session after a quiet of
-half its timeout, and keeps it after a shorter one; that a script of only edits, closes and waits, with
-a timeout of 200 ms or more, runs every edit; that the log's time is never ahead of the fastest that any
-clock has been, and that slow clocks don't hold it back; that a quiet cluster still expires its
-sessions, and keeps at most a window of replies for each; and the audit itself, the scripts, the trace
-and the summary. Whole runs are compared with a plain model that forgets nothing.
+**Only tested:**
+- A leader is elected and every request gets a verdict once the faults end, or while just a minority of
+  the nodes is down, isolated or partitioned off. With about 800 nodes or more, the election can fail
+  (see REVIEWS.md).
+- A leader sends the replies to all the requests that its entry releases.
+- A close is sent, and retried until it's answered, unless its client has no session to end.
+- A client leaves its session after a quiet of half its timeout, and keeps it after a shorter one.
+- A script of only edits, closes and waits, with a timeout of 200 ms or more, runs every edit.
+- The log's time is never ahead of the fastest that any clock has been, and slow clocks don't hold it
+  back.
+- A quiet cluster still expires its sessions, and keeps at most a window of replies for each.
+- The audit itself, the scripts, the trace and the summary. Whole runs are compared with a plain model
+  that forgets nothing.
 
 ## The code
 
