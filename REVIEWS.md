@@ -82,3 +82,73 @@ README.md said more than the claims do in two places, and the next commit correc
   receipts, opens and closes are proved to wait for is that the client has stopped waiting, and not that
   it has a verdict. The committed client does keep them.
 - Neither a claim nor the audit ties a session's timeout to the script's. Both take it from the open.
+
+## 2027-01-07, at a10594d
+
+A second look at the same code. I found no wrong answer, lost edit or panic. I found three more bugs: two
+runs that are wrongly called stuck, and a summary that takes gigabytes.
+
+**Tried:**
+- When `settle` ends, and when it gives up: with sessions still expiring, and with a replica far behind.
+- 9,000 random scripts with up to 31 nodes, 20 clients and a window of 50. A separate checker held the
+  summary's rows and totals to the trace, and each client to its window. `--quiet` gave the same summary,
+  and the scripts of only edits, closes and waits ran every edit.
+- Deaf and slow followers, a slow leader, and a minority of up to 21 nodes down.
+- The largest and smallest delays, 100,000 named clients, 10,000 rounds, 100,000 requests on 101 nodes,
+  and requests that are retried for hours.
+
+### Bugs, worst first
+
+**1. A healthy cluster is called stuck while its sessions go on expiring.** This script has no fault:
+
+    { echo 'timeout 70s'; seq -f 'clients c%g' 5000
+      for i in $(seq 5000); do echo "c$i append x"; echo 'wait 15ms'; done; } | tmp/main play --quiet -
+
+It should print its summary and exit with 0. No rule was broken, and the trace shows that all 5,000 edits
+were executed and heard by 75.095 s. The program went on logging expiries until 135 s. It then printed
+"the cluster didn't settle once its faults had ended" and no summary, and exited with 1. That happened for
+all of seeds 1 to 6. With `wait 70s` added at the end, it passes.
+
+Thirty clients with one edit each are enough, if they leave spare sessions. This failed in the same way
+for all of seeds 1 to 10. With seed 1, every edit was heard within 0.4 s of the last `settle` beginning:
+
+    { echo 'timeout 90s'; seq -f 'clients c%g' 30
+      for i in $(seq 30); do echo "deafen c$i"; echo "c$i append x"; echo 'wait 30ms'; done
+      echo 'wait 90s'; } | tmp/main play --quiet -
+
+**2. One request that's retried for an hour makes the summary take gigabytes.**
+
+    { printf 'clients ann bo\nbo append a\nsettle\ndeafen bo\nbo append b\nwait 1h\n'
+      seq -f 'ann append x%g' 100000; } | tmp/main play --quiet - | wc -c
+
+README.md gives about 200 MB of memory for 100,000 requests, and without `deafen bo` this takes 214 MB
+and prints 7 MB. With it, the program took 3.9 GB and printed 1.9 GB, of which all but 6 MB was spaces:
+each of ann's rows is about 19,000 columns wide.
+
+**3. A cluster is called stuck while a replica with a long, stale log is catching up.** It takes thousands
+of terms whose entries reached no other node, so few users would meet it.
+
+    { echo 'clients ann'
+      for i in $(seq 8000); do
+        printf 'delay n2 20ms\ndelay n3 20ms\nelect n1\nwait 11ms\ndeafen n2\ndeafen n3\nwait 32ms\nheal\n'
+      done
+      echo 'crash n1'; seq -f 'ann append x%g' 8000; printf 'wait 100s\nelect n2\nwait 1s\n'
+    } | tmp/main play --quiet -
+
+It should exit with 0, since `settle` waits until every replica has caught up, and n1 does get there: with
+`restart n1` and `wait 100s` added at the end, the run passes. The program exited with 1, as stuck. With
+4,000 in place of both 8,000s, it passes.
+
+### For the owner to decide
+
+README.md or NOTES.md names each of these, so they aren't counted as bugs. Each could hurt a user.
+
+- **Many rounds make `random` take minutes.** `random --quiet --requests 100000 --rounds 10000` hadn't
+  finished when I stopped it after 560 s. It takes 31 s with `--rounds 1000`, and 10,000 requests in 10,000
+  rounds take 61 s. README.md says only that a restart takes longer as a run goes on. Should the cost be
+  cut, or given in figures?
+- **In a large cluster, a client's session can expire while it looks for the leader.** Try `nodes 15`,
+  `clients ann`, `ann append a`, `settle`, a `crash` of each of n1 to n7, `ann append b` and `wait 10s`.
+  There's a new leader within 0.4 s, but ann spends 300 ms on each dead node, and her edit is refused.
+  With the wait at 60 s, that happened for all of seeds 1 to 10, and for none with 6 of 13 nodes down.
+  Should a client try several nodes at once?
