@@ -491,3 +491,33 @@ test "made-up runs with closes have repeated ones, ones that come too late, and 
 
   expect repeated >= 5 and too_late >= 5 and late_copies >= 5
 }
+
+type OutageMs = Int where 1 <= it <= 10_000
+type Outage = crash | isolation
+
+// The clients stay in touch with n1 throughout, and have no session until a majority is back.
+test "an edit that waits out an outage runs, however long that lasts" (
+  seed: Int,
+  clients: Few,
+  outage: Outage,
+  outage_ms: OutageMs,
+  had_sessions: Bool,
+) {
+  var rng = random.new(seed), steps = List<Step>()
+  appends = List.filled_by(clients, id => Step.enqueue(id, :append("tea")))
+  if had_sessions { steps += appends + [:settle, :wait(3s)] }
+  nodes = rng.between(2, 5)
+  for id in nodes / 2..nodes {
+    steps.push(if outage is :crash { :crash(id) } else { :fault(:isolate(:node(id))) })
+  }
+
+  for step in appends { steps += [step, :wait(1ms * rng.between(1, 300))] }
+  steps.push(:wait(1ms * outage_ms))
+  finished = run_quietly(Script {
+    setup: cluster.Setup { nodes, clients, seed },
+    client_names: List.filled_by(clients, id => "c{id}"),
+    steps,
+  })
+
+  expect finished.cluster.nodes()[0].machine.items.size == clients * (1 + Int(had_sessions))
+}
