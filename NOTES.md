@@ -54,7 +54,8 @@
   while the first copy is held.
 - An edit whose index is out of range counts as executed, and that answer is replayed like any other.
 - Only the leader that took an entry replies to it, and to the held requests that it releases, whoever
-  took those.
+  took those. Of one client's opens that it commits at once, it answers the last in the log, even if
+  that's a late copy which the client will ignore.
 - A client retries at once if it's redirected. Otherwise it retries after 300 ms, at each node in turn,
   wherever it was redirected in between.
 - A client that has nothing more to send reports its last replies once. If that's lost, they're kept

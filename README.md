@@ -117,6 +117,11 @@ the time that it reaches the log. That can happen when:
   just taken
 - a leader's clock is fast, which expires sessions early
 
+A client that gets no reply to its open sends another, so during an outage they can pile up in the
+leader's log. When a leader commits several of one client's opens at once, each makes a session, but it
+answers only the last. **The last one may have expired too,** as it does if the client was cut off for
+the rest of the outage, and then the edit is still refused.
+
 ## Scripts
 
 A script has its settings first, and then one step on each line. A word that begins with `#` starts a
@@ -238,6 +243,8 @@ should be.
   the nodes is down, isolated or partitioned off. With about 800 nodes or more, the election can fail
   (see REVIEWS.md).
 - A leader sends the replies to all the requests that its entry releases.
+- Of one client's opens that commit together, a leader answers just the last. So an edit that waits out
+  an outage runs, if its client's opens kept reaching the leader.
 - A close is sent, and retried until it's answered, unless its client has no session to end.
 - A client leaves its session after a quiet of half its timeout, and keeps it after a shorter one.
 - A script of only edits, closes and waits, with a timeout of 200 ms or more, runs every edit.

@@ -392,6 +392,9 @@ fn Node.apply_up_to(edit self, position: Size, edit effects: List<Effect>) {
     raft.tells_of(@log, @machine.position, effects[at])
   }
 
+  // A client takes the first session that it's told of, and after an outage its earlier ones may
+  // have expired. So of the opens that commit together, only each client's last is answered.
+  last_opens = @last_opens(position)
   for at in @machine.position..position {
     invariant @machine.position == at
     invariant every told in old effects.size..effects.size {
@@ -402,6 +405,7 @@ fn Node.apply_up_to(edit self, position: Size, edit effects: List<Effect>) {
     applied = @machine.apply(entry.stamp, entry.command)
     effects.push(:applied(at + 1, entry, applied))
     if @is_leader() and entry.term == @term and entry.client is some(client) {
+      if entry.command is :open(_, _, _) and last_opens[client] != at { continue }
       prove every outcome: Outcome {
         if raft.gives(applied, outcome) { raft.answers(@log[..at + 1], client, outcome) }
       }
@@ -409,6 +413,16 @@ fn Node.apply_up_to(edit self, position: Size, edit effects: List<Effect>) {
       send_replies(client, applied, edit effects)
     }
   }
+}
+
+// The index in the log of each client's last open, among the unapplied entries up to this position.
+fn Node.last_opens(self, position: Size) -> Map<ClientId, Int> {
+  var last = Map<ClientId, Int>()
+  for at in @machine.position..position {
+    if @log[at].command is :open(_, _, _) and @log[at].client is some(client) { last[client] = at }
+  }
+
+  last
 }
 
 fn send_replies(client: ClientId, applied: Applied, edit effects: List<Effect>) {

@@ -269,6 +269,40 @@ test "a close is answered by its leader alone, and outlasts a crash of every nod
   expect bench.nodes.all(node => node.machine.position == 5 and node.machine.sessions.is_empty())
 }
 
+test "of one client's opens that commit together, each makes a session, and the last is answered" {
+  var bench = Bench.with_session()
+  commands: List<(ClientId, Command)> = [
+    (0, :open(10s, 2, none)),
+    (1, :open(10s, 0, none)),
+    (0, add("milk")),
+    (0, :open(10s, 2, none)),
+    (0, :close(2)),
+  ]
+  for (client, command) in commands {
+    bench.act(0, (edit node, edit effects) => {
+      node.submit(client, command, Moment.epoch(), edit effects)
+    })
+  }
+
+  bench.catch_up(0, [0, 1, 2])
+  expect bench.nodes.all(node => node.machine.sessions.keys().sorted() == [3, 4, 6])
+  expect bench.replies == [
+    :done(:opened(4, 0)),
+    :done(:decided(first_request, :executed(:added(0)))),
+    :done(:opened(6, 2)),
+    :done(:closed(2)),
+  ]
+}
+
+test "an open that commits by itself is answered, even if a later one is in the log" {
+  var bench = Bench.with_session()
+  bench.submit(0, :open(10s, 2, none))
+  bench.tick(0, 1ms)
+  bench.submit(0, :open(10s, 2, none))
+  bench.catch_up(0, [0, 1, 2])
+  expect bench.replies == [:done(:opened(3, 2)), :done(:opened(4, 2))]
+}
+
 // Takes one step of a schedule that's far worse than any network's: any node may stand or crash at
 // any time, and any message may be lost, repeated or held back for many terms.
 fn Bench.misbehave(edit self, edit rng: random.Rng, step: Int) {
