@@ -11,9 +11,6 @@ import ./replicas { Action, Replicas }
 
 const time_step = 1ms
 
-// How long a healthy cluster may go without progress before it's called stuck.
-const patience = 60s
-
 pub type Count = Int where it >= 1, Size.of(it) is not none, "is too large"
 
 pub data Setup {
@@ -23,6 +20,8 @@ pub data Setup {
   session_timeout: Duration = 2s,
   seed: Int = 1,
   ordered: Set<ClientId> = Set(),
+  // How long a healthy cluster may go without progress before it's called stuck.
+  patience: Duration = 60s,
 }
 
 pub type Step =
@@ -55,6 +54,7 @@ pub type Cluster {
   network: Network<Payload>,
   down: Set<NodeId> = Set(),
   clock_errors: List<Duration>,
+  patience: Duration,
   events: List<Event> = [],
 }
   // The proof that replicas agree needs just this of the network: it forges nothing.
@@ -101,6 +101,7 @@ pub fn Cluster.new(setup: Setup) -> Cluster {
     ),
     network: Network(random.new(setup.seed)),
     clock_errors: List.filled(setup.nodes, 0s),
+    patience: setup.patience,
   }
 }
 
@@ -149,13 +150,13 @@ fn Cluster.settle<E>(edit self, observe: fn(Duration, Event) fails E) {
   @network.inject(:repeat(0))
   for id in @down.keys() { @restart(id) }
 
-  var unfinished = @unfinished(), deadline = max(@now, @network.clients_drained_at) + patience
+  var unfinished = @unfinished(), deadline = max(@now, @network.clients_drained_at) + @patience
   while not @is_settled() {
     if @now >= deadline { fail Stuck { at: @now } }
     @advance(observe)
     if @unfinished() < unfinished {
       unfinished = @unfinished()
-      deadline = max(deadline, @now + patience)
+      deadline = max(deadline, @now + @patience)
     }
   }
 }

@@ -65,6 +65,79 @@ test "a cluster that can never have a leader is called stuck after a minute" {
   expect cluster.play(:settle, (_, _) => {}) fails Stuck { at: 60s }
 }
 
+fn Cluster.play_all(edit self, steps: [Step]) {
+  for step in steps {
+    @play(step, (_, _) => {})
+  }
+}
+
+// Leaves node 0 down, with entries from this many terms that no other node has. A leader then needs
+// a round trip for each term, to find where their logs match.
+fn stale_replica(terms: Size) -> List<Step> {
+  (second, third): (network.Party, network.Party) = (:node(1), :node(2))
+  var steps = List<Step>()
+  for _ in 0..terms {
+    steps += [:fault(:delay(second, 20ms)), :fault(:delay(third, 20ms)), :elect(0), :wait(11ms)]
+    steps += [:fault(:deafen(second)), :fault(:deafen(third)), :wait(32ms), :heal]
+  }
+
+  steps.push(:crash(0))
+  steps += List.filled(terms, Step.enqueue(0, :append("tea")))
+  steps + [:wait(1s + 15ms * terms), :elect(1), :wait(1s)]
+}
+
+// Each kind of work can last much longer than this cluster's patience, and none lasts forever.
+test "a cluster with no faults is never called stuck, whatever work is left" (seed: Int) {
+  var rng = random.new(seed)
+  terms = each(0, rng.between(200, 400))
+  session_timeout = 1ms * rng.between(1000, 8000)
+  var cluster = Cluster(Setup { clients: 21, session_timeout, seed, patience: 2s })
+  cluster.play_all([:elect(0), :settle] + stale_replica(terms))
+  if rng.chance(0.5) {
+    cluster.play_all([:restart(0), :wait(10ms * rng.below(terms + 1))])
+  }
+
+  // Each of these clients leaves a spare session every 300 ms. Its opens may arrive late.
+  delay = if rng.chance(0.5) { 0s } else { 1ms * rng.below(8000) }
+  for id in 1..=20 {
+    cluster.play_all([:fault(:deafen(:client(id))), :fault(:delay(:client(id), delay))])
+    cluster.play_all([:enqueue(id, :append("tea")), :wait(15ms)])
+  }
+
+  cluster.play_all([:wait(1ms * rng.below(8000))])
+  if rng.chance(0.5) { cluster.play_all([:elect(rng.below(3))]) }
+  cluster.play_all([:settle])
+  expect cluster.is_settled()
+}
+
+test "a client that only retries is stuck, though the log grows and its spare sessions expire" {
+  var cluster = Cluster(Setup { clients: 1, seed: each(1..=5) })
+  cluster.play_all([:elect(0), :settle, :enqueue(0, :append("milk")), :wait(1ms)])
+
+  // After this forged session, it takes every real one for an older one.
+  var effects = List<client.Effect>()
+  cluster.clients[0].receive(cluster.now, 0, :done(:opened(1_000_000, 0)), edit effects)
+  cluster.play_all([:settle, :enqueue(0, :append("tea"))])
+  deadline = cluster.now + 60s
+  expect cluster.play(:settle, (_, _) => {}) fails Stuck { at: deadline }
+  expect cluster.nodes()[0].log.size > 300
+}
+
+test "endless elections are stuck, though each leader begins to catch a replica up" {
+  var cluster = Cluster(Setup { clients: 1, seed: each(1..=5), patience: 5s })
+  cluster.play_all([:elect(0), :settle] + stale_replica(200))
+  start = cluster.now
+  for round in 1..=100 {
+    message = Message { term: 1000 * round, body: :vote }
+    for id in 1..=2 {
+      cluster.network.send(start + 1s * round, :node(0), :node(id), :peer(message))
+    }
+  }
+
+  expect cluster.play(:settle, (_, _) => {}) fails Stuck { .. }
+  expect start + 5s <= cluster.now <= start + 6s + 10ms
+}
+
 test "a client gets past a deposed leader whose follower still points to it" {
   var cluster = Cluster(Setup { nodes: 5, clients: 1 }), verdicts = List<Verdict>()
   steps: List<Step> = [
