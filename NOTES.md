@@ -25,6 +25,8 @@
 12. No edit stays held once all the earlier ones of its session have run.
 13. Every replica closes my session at the same log position, and my close ends no other session.
 14. Once my session is closed, it never comes back, and none of its requests runs.
+15. A cluster that's getting nearer to settled is never called stuck, and one that only retries or holds
+    elections forever is.
 
 ## Other rules
 - A session's id is the log position that opened it. A repeated open makes a spare session, which
@@ -66,6 +68,8 @@
   has restarted, it counts only from when it applied that entry again.
 - Time passes in whole milliseconds, so each `wait` is rounded up to one.
 - A cluster is called stuck if it makes no progress for 60 simulated seconds after its faults end.
+  Progress is a verdict for an edit, a leader's step toward where a follower's log matches its own, or
+  a session that ends once every edit has a verdict. The last two count only while that leader leads.
 - A script's clock shifts may add up to 10,000 years, which keeps timestamps in their range. Other
   sizes and durations have no limits: an absurd `--clients`, `--nodes` or `--requests` runs out of
   memory, and `delay ann 1y` takes about an hour.

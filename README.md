@@ -245,6 +245,8 @@ should be.
 - A leader sends the replies to all the requests that its entry releases.
 - Of one client's opens that commit together, a leader answers just the last. So an edit that waits out
   an outage runs, if its client's opens kept reaching the leader.
+- A cluster isn't called stuck while its replicas are catching up or its last sessions are expiring,
+  however long that takes. One that only retries or holds elections is.
 - A close is sent, and retried until it's answered, unless its client has no session to end.
 - A client leaves its session after a quiet of half its timeout, and keeps it after a shorter one.
 - A script of only edits, closes and waits, with a timeout of 200 ms or more, runs every edit.
@@ -262,6 +264,6 @@ should be.
 | node, client | The rules that each one follows. They do no input or output |
 | replicas | All the nodes together, and the claims that they agree |
 | raft, replay, promises, safety/ | Only for the proofs: what a node may do, what a log gives, and why that's safe |
-| network, cluster, simulation, audit | The simulated world, and the checks on it |
+| network, cluster, simulation, audit, watchdog | The simulated world, and the checks on it |
 | script, chaos | Reading a script, or making one up |
 | main, trace, summary, words | The command and its output |

@@ -8,6 +8,7 @@ import ./network { Fault, Network, Packet }
 import ./node { ClientId, Entry, Message, Node, NodeId, Reply }
 import ./raft { Letter }
 import ./replicas { Action, Replicas }
+import ./watchdog { Backlog, Leader, Watchdog }
 
 const time_step = 1ms
 
@@ -150,15 +151,21 @@ fn Cluster.settle<E>(edit self, observe: fn(Duration, Event) fails E) {
   @network.inject(:repeat(0))
   for id in @down.keys() { @restart(id) }
 
-  var unfinished = @unfinished(), deadline = max(@now, @network.clients_drained_at) + @patience
+  var watchdog = Watchdog(max(@now, @network.clients_drained_at), @patience, @backlog())
   while not @is_settled() {
-    if @now >= deadline { fail Stuck { at: @now } }
+    if watchdog.is_stuck(@now) { fail Stuck { at: @now } }
     @advance(observe)
-    if @unfinished() < unfinished {
-      unfinished = @unfinished()
-      deadline = max(deadline, @now + @patience)
-    }
+    watchdog.observe(@now, @backlog())
   }
+}
+
+fn Cluster.backlog(self) -> Backlog {
+  leader = @leader().map(id => {
+    node = @replicas.nodes[id]
+    Leader { term: node.term, unmatched: node.unmatched(), sessions: node.machine.sessions.size }
+  })
+
+  Backlog { edits: @unfinished(), leader }
 }
 
 fn Cluster.unfinished(self) -> Int { @clients.sum(client => client.unfinished()) }

@@ -118,6 +118,15 @@ pub fn Node.restart(edit self) {
 
 pub fn Node.is_leader(self) -> Bool { @role is :leader(_) }
 
+// How many entries this leader assumes that its followers have, and doesn't know that they do. It
+// only falls during a term, and does so as the leader backs up through a follower's stale log.
+pub fn Node.unmatched(self) -> Int {
+  :leader(followers) = @role else return 0
+  var total = 0
+  for _, follower in followers { total += follower.assumed - follower.matched }
+  total
+}
+
 // Lets some time pass. `clock` is this node's own wall clock, which is only used to stamp entries.
 pub fn Node.tick(edit self, elapsed: Duration, clock: Moment, edit effects: List<Effect>) {
   claim raft.is_step((old self).view(), @view(), none)

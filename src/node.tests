@@ -352,3 +352,19 @@ test "whatever the schedule, a term has one leader and all apply the same log" (
     expect node.log[..committed.size] == committed
   }
 }
+
+// The watchdog takes each fall for progress, which is only fair if the falls come to an end.
+test "whatever the schedule, a leader never has more to search than it had" (
+  seed: Int,
+  size: BenchSize,
+) {
+  var bench = Bench(size), rng = random.new(seed), unmatched = Map<Int, Int>()
+  for step in 0..1500 {
+    bench.misbehave(edit rng, step)
+    for node in bench.nodes {
+      if node.is_leader() and unmatched.put(node.term, node.unmatched()) is some(before) {
+        expect 0 <= node.unmatched() <= before
+      }
+    }
+  }
+}
