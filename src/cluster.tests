@@ -91,17 +91,18 @@ test "a cluster with no faults is never called stuck, whatever work is left" (se
   var rng = random.new(seed)
   terms = each(0, rng.between(200, 400))
   session_timeout = 1ms * rng.between(1000, 8000)
-  var cluster = Cluster(Setup { clients: 21, session_timeout, seed, patience: 2s })
+  var cluster = Cluster(Setup { clients: 31, session_timeout, seed, patience: 2s })
   cluster.play_all([:elect(0), :settle] + stale_replica(terms))
   if rng.chance(0.5) {
     cluster.play_all([:restart(0), :wait(10ms * rng.below(terms + 1))])
   }
 
-  // Each of these clients leaves a spare session every 300 ms. Its opens may arrive late.
+  // Each of these clients leaves a spare session every 900 ms, so their expiries leave no gap in
+  // which to settle. Their opens may arrive late.
   delay = if rng.chance(0.5) { 0s } else { 1ms * rng.below(8000) }
-  for id in 1..=20 {
+  for id in 1..=30 {
     cluster.play_all([:fault(:deafen(:client(id))), :fault(:delay(:client(id), delay))])
-    cluster.play_all([:enqueue(id, :append("tea")), :wait(15ms)])
+    cluster.play_all([:enqueue(id, :append("tea")), :wait(30ms)])
   }
 
   cluster.play_all([:wait(1ms * rng.below(8000))])
