@@ -152,7 +152,9 @@ Logs are never compacted, so memory grows with the run, and a restart takes long
 100,000 requests take about 3 s and 200 MB. Time grows faster than that, as an insert or a remove
 shifts the rest of the list: 400,000 take about 35 s. Each request also costs time in proportion to
 how many its client has in flight, so 10,000 at once take about 20 s. An ordered client retries its
-held requests too, so on a lossy network it puts more copies in the log.
+held requests too, so on a lossy network it puts more copies in the log. Live sessions cost little
+time, even 100,000 of them. Each client costs some in every simulated millisecond, busy or not: 5,000
+clients take about 5 s for each simulated minute.
 
 ## What's proved, and what's only tested
 
@@ -260,7 +262,7 @@ should be.
 
 | In src/ | |
 |-|-|
-| edits, receipts, machine | The replicated state: the list and the session table |
+| edits, receipts, deadlines, machine | The replicated state: the list and the session table |
 | node, client | The rules that each one follows. They do no input or output |
 | replicas | All the nodes together, and the claims that they agree |
 | raft, replay, promises, safety/ | Only for the proofs: what a node may do, what a log gives, and why that's safe |

@@ -63,6 +63,8 @@ pub type Audit {
   given: Map<ClientId, List<Given>> = Map(),
   sent: Map<ClientId, List<Command>> = Map(),
   leases: Map<SessionId, Lease> = Map(),
+  // When to look at each lease again, which is never after it ends.
+  reminders: Heap<(Moment, SessionId)> = Heap(),
   held: Set<RequestId> = Set(),
   // Each ordered client's latest number to run, in any session.
   last_run: Map<ClientId, Int> = Map(),
@@ -226,7 +228,14 @@ fn Audit.check_expiries(edit self, stamp: Moment, expired: [SessionId]) {
     @endings[session] = Ending { fate: :expired, position: @log.size }
   }
 
-  check(@leases.all((_, lease) => @time < lease.ends), :timely_expiry)
+  while @reminders.peek() is some((time, session)) and time <= @time {
+    if @leases.get(session) is some(lease) {
+      check(@time < lease.ends, :timely_expiry)
+      @reminders.replace_first((lease.ends, session), (a, b) => a < b)
+    } else {
+      @reminders.pop((a, b) => a < b)
+    }
+  }
 }
 
 fn Audit.check_drops(edit self, expired: [SessionId], dropped: [RequestId]) {
@@ -268,7 +277,10 @@ fn Audit.has_finished_with(self, client: ClientId, session: SessionId) -> Bool {
 fn Audit.renew_lease(edit self, command: Command) {
   match command {
     :tick | :close(_) => {}
-    :open(timeout, _, _) => @leases[@log.size] = Lease { timeout, ends: @time + timeout }
+    :open(timeout, _, _) => {
+      @leases[@log.size] = Lease { timeout, ends: @time + timeout }
+      @reminders.push((@time + timeout, @log.size), (a, b) => a < b)
+    }
     :request(RequestId { session, .. }, _, _) | :report(session, _) => if edit @leases.get(session)
         is some(lease) {
       lease.ends = @time + lease.timeout

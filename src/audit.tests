@@ -94,6 +94,7 @@ test "a retry or a receipt puts off an expiry, and counts from the log's latest 
   start: List<Event> = [ticked(3, 5s), :sent(0, 0, :report(1, no_receipt())), renewal]
   expect broken_by(start + [ticked(5, 15s - 1us, expired: [1])]) == :timely_expiry
   expect broken_by(start + [ticked(5, 15s - 1us), ticked(6, 15s, expired: [1])]) is none
+  expect broken_by(start + [ticked(5, 15s - 1us), ticked(6, 15s)]) == :timely_expiry
 }
 
 test "a verdict that reaches another client, or that nobody asked for, is caught" {

@@ -1,6 +1,7 @@
 // The replicated state: the list, and the table of sessions that guards it. A Machine sees nothing
 // but the log's entries, not even a clock or a setting, so replicas that apply the same log expire
 // the same sessions at the same positions.
+import ./deadlines { Deadline, Deadlines }
 import ./edits { Answer, Edit }
 import ./receipts { Receipt }
 
@@ -64,6 +65,7 @@ pub type Machine {
   pub readonly time: Moment = Moment.epoch(),  // The latest timestamp among them.
   pub readonly items: List<Text> = [],
   pub readonly sessions: Map<SessionId, Session> = Map(),
+  deadlines: Deadlines = Deadlines(),
   // Every request that has ever run, with its original answer. Only the proofs keep this.
   pub readonly history: ProofOnly<SpecMap<RequestId, Answer>> = proof_only(SpecMap()),
 }
@@ -257,16 +259,18 @@ pub fn Machine.apply(edit self, stamp: Moment, command: Command) -> Applied {
 
   @position += 1
   @time = max(@time, stamp)
-  var (expired, dropped) = expire(edit @sessions, @time)
+  var (expired, dropped) = expire(edit @sessions, edit @deadlines, @time)
   var freed = List<RequestId>(), released = List<Run>()
   outcome: Outcome = match command {
     :tick => :ticked
     :open(timeout, previous, ordered_from) => {
-      @sessions[@position] = Session(timeout, @time, ordered_from)
+      session = Session(timeout, @time, ordered_from)
+      @deadlines.add(@position, session.deadline())
+      @sessions[@position] = session
       :opened(@position, previous)
     }
     :request(id, change, receipt) => if edit @sessions.get(id.session) is some(session) {
-      freed = session.hear(id.session, receipt, @time)
+      freed = session.hear(id.session, receipt, @time, edit @deadlines)
       decision = session.decide(id, change, edit @items)
       if decision is :decided(_, :executed(answer)) {
         released = session.release(id.session, edit @items)
@@ -279,12 +283,15 @@ pub fn Machine.apply(edit self, stamp: Moment, command: Command) -> Applied {
       :decided(id, :refused(:expired))
     }
     :report(id, receipt) => {
-      if edit @sessions.get(id) is some(session) { freed = session.hear(id, receipt, @time) }
+      if edit @sessions.get(id) is some(session) {
+        freed = session.hear(id, receipt, @time, edit @deadlines)
+      }
+
       :reported
     }
-    :close(id) => if @sessions.get(id) is some(session) {
+    :close(id) => if @sessions.swap_remove(id) is some(session) {
       dropped.append(session.held_requests(id))
-      @sessions.retain((other, _) => other != id)  // The rest stay in order, for their expiries.
+      @deadlines.remove(id, session.deadline())
       :closed(id)
     } else {
       :already_gone(id)
@@ -360,17 +367,15 @@ pub spec fn receipt_from(session: SessionId, command: Command) -> Frozen<Receipt
 }
 
 // Whether an entry with this timestamp would expire a session.
-pub fn Machine.has_idle_session(self, stamp: Moment) -> Bool {
-  @sessions.any((_, session) => session.is_idle(stamp))
-}
+pub fn Machine.has_idle_session(self, stamp: Moment) -> Bool { @deadlines.is_any_due(stamp) }
 
 // Returns the sessions that expired, and the requests that they held.
 fn expire(
   edit sessions: Map<SessionId, Session>,
+  edit deadlines: Deadlines,
   now: Moment,
 ) -> (List<SessionId>, List<RequestId>) {
-  expired = sessions.filter_map((id, session) => if session.is_idle(now) { id } else { none })
-  if expired.is_empty() { return ([], []) }
+  expired = deadlines.take_due(now)
   var dropped = List<RequestId>()
   for at, id in expired {
     invariant every request: RequestId {
@@ -383,7 +388,7 @@ fn expire(
     dropped.append(sessions[id].held_requests(id))
   }
 
-  sessions.retain((_, session) => not session.is_idle(now))
+  for id in expired { sessions.swap_remove(id) }
   (expired, dropped)
 }
 
@@ -395,7 +400,7 @@ fn Session.new(timeout: Duration, now: Moment, ordered_from: Int?) -> Session {
   Session { timeout, last_heard: now, received, order: Order { first, next: first } }
 }
 
-fn Session.is_idle(self, now: Moment) -> Bool { now - @last_heard >= @timeout }
+fn Session.deadline(self) -> Deadline { @last_heard - Moment.epoch() + @timeout }
 
 fn Session.held_requests(self, id: SessionId) -> List<RequestId> {
   claim every request: RequestId {
@@ -408,7 +413,13 @@ fn Session.held_requests(self, id: SessionId) -> List<RequestId> {
 
 // Frees the replies that the client has, and says which. The receipt stays in their place, because
 // a copy of one of those requests may still be on its way, and must not look new.
-fn Session.hear(edit self, id: SessionId, receipt: Receipt, now: Moment) -> List<RequestId> {
+fn Session.hear(
+  edit self,
+  id: SessionId,
+  receipt: Receipt,
+  now: Moment,
+  edit deadlines: Deadlines,
+) -> List<RequestId> {
   claim every request: RequestId {
     result.has(request)
       == (request.session == id
@@ -416,7 +427,9 @@ fn Session.hear(edit self, id: SessionId, receipt: Receipt, now: Moment) -> List
         and receipt.covers(request.number))
   }
 
+  deadlines.remove(id, @deadline())
   @last_heard = now
+  deadlines.add(id, @deadline())
   @received.merge(receipt)
   freed = @replies.keys().filter(number => receipt.covers(number))
   @replies.retain((number, _) => not receipt.covers(number))

@@ -251,3 +251,16 @@ test "a close drops what its session held" {
   expect machine.verdict(request(1, 1, :append("milk"))) == :refused(:expired)
   expect machine.items.is_empty()
 }
+
+test "sessions that expire together are named oldest first, whichever was due first" {
+  var machine = Machine()
+  for timeout in [9s, 7s, 8s, 1s, 20s] { _ = machine.apply(at(0s), :open(timeout, 0, none)) }
+  _ = machine.outcome(:report(4, receipt_for([])), time: 500ms)
+  expect machine.apply(at(9s), :tick).expired == [1, 2, 3, 4]
+}
+
+test "a closed session leaves nothing for a leader to expire" {
+  var machine = with_one_session()
+  _ = machine.outcome(:close(1))
+  expect not machine.has_idle_session(at(1h))
+}

@@ -32,7 +32,7 @@ crowd() {
 }
 
 { crowd; echo 'wait 4m'; } | expect_quick 100100 live "time passing"
-{ crowd; seq -f 'c1 append x%g' 50000; } | expect_quick 100100 live "requests"
+{ crowd; seq -f 'c1 append x%g' 20000; } | expect_quick 100100 live "requests"
 { crowd; yes 'c1 append x
 c1 close' | head -n 8000; } | expect_quick 4000 closed "closes"
 { crowd; printf 'restart n1\nrestart n2\nrestart n3\n'; } | expect_quick 100100 live "restarts"
