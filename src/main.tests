@@ -1030,3 +1030,112 @@ test "the session of a client's last open may have expired too" with scenarios {
     """
   expect_summary(source, summary)
 }
+
+test "a cell of 60 columns widens its column, and one of 61 pushes only its own row"
+    with scenarios {
+  source = """
+    clients ann
+    window 1
+    ann append aaaaaaaaaaaaaaaaaaaaaaaaaaaaaaaaaaaaaaaaaaaaaaaaaaaaa
+    ann append bbbbbbbbbbbbbbbbbbbbbbbbbbbbbbbbbbbbbbbbbbbbbbbbbbbbbb
+    ann append tea
+    """
+  summary = """
+    request  edit                                                          in the log     client heard
+    ann#1    append aaaaaaaaaaaaaaaaaaaaaaaaaaaaaaaaaaaaaaaaaaaaaaaaaaaaa  executed at 3  added at 0
+    ann#2    append bbbbbbbbbbbbbbbbbbbbbbbbbbbbbbbbbbbbbbbbbbbbbbbbbbbbbb  executed at 4  added at 1
+    ann#3    append tea                                                    executed at 5  added at 2
+
+    session  client  state
+    2        ann     live, with 0 saved replies
+
+    The list on every replica: [aaaaaaaaaaaaaaaaaaaaaaaaaaaaaaaaaaaaaaaaaaaaaaaaaaaaa, bbbbbbbbbbbbbbbbbbbbbbbbbbbbbbbbbbbbbbbbbbbbbbbbbbbbbb, tea]
+    3 requests, 3 copies in the log: 3 executed, 0 replayed, 0 refused.
+    Every rule held.
+
+    """
+  expect_summary(source, summary)
+}
+
+test "a long history pushes only its own row" with scenarios {
+  source = """
+    nodes 1
+    clients ann bo
+    timeout 1h
+    ann append a
+    settle
+    bo append b
+    settle
+    deafen bo
+    bo append c
+    wait 5s
+    """
+  summary = """
+    request  edit      in the log     client heard
+    ann#1    append a  executed at 3  added at 0
+    bo#1     append b  executed at 6  added at 1
+    bo#2     append c  executed at 8, replayed at 9 10 11 12 13 14 15 16 17 18 19 20 21 22 23 24 25  added at 2
+
+    session  client  state
+    2        ann     live, with 0 saved replies
+    5        bo      live, with 0 saved replies
+
+    The list on every replica: [a, b, c]
+    3 requests, 20 copies in the log: 3 executed, 17 replayed, 0 refused.
+    Every rule held.
+
+    """
+  expect_summary(source, summary)
+}
+
+test "a long name pushes only its own row, in both tables" with scenarios {
+  source = """
+    clients ann nxxxxxxxxxxxxxxxxxxxxxxxxxxxxxxxxxxxxxxxxxxxxxxxxxxxxxxxxxxxx
+    ann append a
+    settle
+    nxxxxxxxxxxxxxxxxxxxxxxxxxxxxxxxxxxxxxxxxxxxxxxxxxxxxxxxxxxxx append b
+    """
+  summary = """
+    request  edit      in the log     client heard
+    ann#1    append a  executed at 3  added at 0
+    nxxxxxxxxxxxxxxxxxxxxxxxxxxxxxxxxxxxxxxxxxxxxxxxxxxxxxxxxxxxx#1  append b  executed at 6  added at 1
+
+    session  client  state
+    2        ann     live, with 0 saved replies
+    5        nxxxxxxxxxxxxxxxxxxxxxxxxxxxxxxxxxxxxxxxxxxxxxxxxxxxxxxxxxxxx  live, with 0 saved replies
+
+    The list on every replica: [a, b]
+    2 requests, 2 copies in the log: 2 executed, 0 replayed, 0 refused.
+    Every rule held.
+
+    """
+  expect_summary(source, summary)
+}
+
+test "a close waits for the edits before it, and the edits after it wait for its answer"
+    with scenarios {
+  source = """
+    clients ann
+    window 1
+    ann append a
+    ann append b
+    ann close
+    ann append c
+    """
+  summary = """
+    request  edit      in the log     client heard
+    ann#1    append a  executed at 3  added at 0
+    ann#2    append b  executed at 4  added at 1
+    ann#3    append c  executed at 7  added at 2
+
+    session  client  state
+    2        ann     closed at 5 on n1 n2 n3
+    6        ann     live, with 0 saved replies
+
+    The list on every replica: [a, b, c]
+    3 requests, 3 copies in the log: 3 executed, 0 replayed, 0 refused.
+    Every rule held.
+
+    """
+  expect_summary(source, summary)
+}

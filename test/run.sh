@@ -59,3 +59,8 @@ for line in 'ann append tea' 'ann insert 0 tea' 'ann remove 0' 'wait 1s' 'elect 
   settle 'clock n1 +1ms' 'ordered ann' 'ann close'; do
   expect_quick_to_read "$line"
 done
+
+# One request that's retried for an hour, among 100,000 others. Without it, this prints 7 MB.
+{ printf 'clients ann bo\nbo append a\nsettle\ndeafen bo\nbo append b\nwait 1h\n'
+  seq -f 'ann append x%g' 100000; } | "$PROGRAM" play --quiet - | head -c 8000000 > out
+[ "$(tail -n 1 out)" = "Every rule held." ] || { echo "one long row widened the others"; exit 1; }
