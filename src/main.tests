@@ -1,4 +1,6 @@
 // These tests run the real main on a simulated machine.
+import random
+import unicode
 import server/scenarios { CommandResult, run_command, write_file }
 
 const examples = embed "../examples/"
@@ -1138,4 +1140,52 @@ test "a close waits for the edits before it, and the edits after it wait for its
 
     """
   expect_summary(source, summary)
+}
+
+// Checks the gap after each cell of a table, none of whose cells holds two spaces in a row.
+fn expect_lined_up(text: Str) {
+  lines = text.lines()
+  rows =
+    lines.map(line => line.split_text("  ").map(cell => cell.trim()).filter(cell => cell != ""))
+  for at, row in rows {
+    var rest = lines[at]
+    for column, cell in row[..row.size - 1] {
+      after = rest.strip_prefix(cell) else panic("the cells came from this line")
+      rest = after.trim_start()
+      widths = rows.map(other => unicode.display_width(other[column]))
+      widest = widths.filter(width => width <= 60).max() else panic("a heading is narrow")
+      expect after.size - rest.size == if widths[at] > 60 { 2 } else { 2 + widest - widths[at] }
+    }
+
+    expect rest == row[row.size - 1]
+  }
+}
+
+test "in both tables, a column fits its cells of up to 60 columns, and no wider one" (seed: Int)
+    with scenarios {
+  var rng = random.new(seed), source = "nodes 1\n", steps = ""
+  for id in 0..4 {
+    name = "c{id}{"x".repeat(rng.below(2) * rng.between(50, 65))}"
+    item = "i{"茶".repeat(rng.below(2) * rng.between(20, 30))}{"e\u{301}".repeat(rng.below(3))}"
+    source.add("clients {name}\n")
+    steps.add("{name} append {item}\nsettle\ndeafen {name}\n{name} remove 0\n")
+    steps.add("wait {rng.below(8000)}ms\n")
+  }
+
+  with_tool(() => {
+    result = run_command("--quiet play -", input: source + steps)
+    [requests, sessions, _] = result.stdout.split_text("\n\n").list() else panic("three parts")
+    expect_lined_up(requests)
+    expect_lined_up(sessions)
+  })
+}
+
+test "a table leaves out invisible direction marks, and doesn't count them" with scenarios {
+  source = "nodes 1\nclients ann\nann append a\u{200f}b\u{7}c\n"
+  with_tool(() => {
+    expect run_command("--quiet play -", input: source).stdout.lines()[..2] == [
+      "request  edit         in the log     client heard",
+      "ann#1    append ab\u{fffd}c  executed at 3  added at 0",
+    ]
+  })
 }
