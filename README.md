@@ -38,6 +38,9 @@ Each line begins with the simulated time in seconds. `>` marks a step of the scr
 [0.176]` is the entry at position 5, with its leader's timestamp. examples/expired.txt and
 examples/late-copy.txt show the two kinds of refusal.
 
+In the summary's two tables, a column is as wide as its widest cell of 60 columns or fewer. A wider cell
+is printed whole, and pushes only the rest of its own row to the right.
+
 The exit code is 0 if every rule held, 1 if one was broken or the cluster got stuck, 2 for a bad
 script or option, 3 if output was lost, 102 if memory ran out, and 141 if its reader closed the pipe.
 

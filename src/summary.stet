@@ -5,6 +5,8 @@ import ./audit { Audit, Record }
 import ./machine { Machine, SessionId }
 import ./words
 
+const max_column_width = 60
+
 // `state` is any replica's, since the audit has found that they're all the same.
 pub fn text(audit: Audit, state: Machine, names: [Text]) -> Text {
   [requests(audit, names), sessions(audit, state, names), totals(audit, state)].join("\n")
@@ -24,7 +26,7 @@ fn requests(audit: Audit, names: [Text]) -> Text {
     ])
   }
 
-  unicode.format_table(rows, [])
+  lined_up(rows)
 }
 
 // Such as "held at 5 6, executed at 8, replayed at 9". No copy is held once another has had a
@@ -57,7 +59,7 @@ fn sessions(audit: Audit, state: Machine, names: [Text]) -> Text {
     }
   }
 
-  unicode.format_table(rows, [])
+  lined_up(rows)
 }
 
 fn session_state(audit: Audit, state: Machine, id: SessionId) -> Text {
@@ -95,4 +97,34 @@ fn held_totals(audit: Audit) -> Text {
   executed = held.count(record => record.answer() is not none).with_commas()
   dropped = held.count(record => record.dropped_at is not none).with_commas()
   "{held.size.with_noun("request", "requests")} held: {executed} executed, {dropped} dropped.\n"
+}
+
+// A cell that's too wide for a column pushes only the rest of its own row to the right. Otherwise
+// one long row would pad every other.
+fn lined_up(take rows: List<List<Text>>) -> Text {
+  var widths = List.filled(rows[0].size, 0)
+  for edit row in rows {
+    for column, edit cell in row {
+      // A table of one cell is that cell, made safe to print.
+      if cell.chars.any(c => c.is_unsafe_to_print()) {
+        cell = unicode.format_table([[cell]], []).trim_suffix("\n")
+      }
+
+      width = unicode.display_width(cell)
+      if width <= max_column_width { widths[column] = max(widths[column], width) }
+    }
+  }
+
+  var text = ""
+  for row in rows {
+    last = row.size - 1
+    for column in 0..last {
+      text.add(unicode.pad_end(row[column], widths[column]))
+      text.add("  ")
+    }
+
+    text.add("{row[last]}\n")
+  }
+
+  text
 }
