@@ -110,12 +110,14 @@ pub fn Cluster.nodes(self) -> [Node] { @replicas.nodes }
 
 // The running leader with the latest term. An earlier one may not know yet that it was replaced.
 pub fn Cluster.leader(self) -> NodeId? {
-  leaders = @replicas.nodes.filter_map(node => {
-    if node.is_leader() and not @down.has(node.id) { (node.term, node.id) } else { none }
-  })
+  var latest: NodeId? = none
+  for node in @replicas.nodes {
+    if not node.is_leader() or @down.has(node.id) { continue }
+    if latest is some(id) and @replicas.nodes[id].term > node.term { continue }
+    latest = node.id
+  }
 
-  (_, id) = try leaders.max()
-  id
+  latest
 }
 
 // Takes one step, and passes all that happens to `observe`, with its time.
