@@ -70,6 +70,7 @@ pub type Machine {
   pub readonly history: ProofOnly<SpecMap<RequestId, Answer>> = proof_only(SpecMap()),
 }
   claim every id, _ in @sessions { id <= @position }
+  claim are_deadlines_of(@deadlines, @sessions)
   claim every id: RequestId {
     if @history.has(id) { id.session <= @position }
   }
@@ -367,7 +368,18 @@ pub spec fn receipt_from(session: SessionId, command: Command) -> Frozen<Receipt
 }
 
 // Whether an entry with this timestamp would expire a session.
-pub fn Machine.has_idle_session(self, stamp: Moment) -> Bool { @deadlines.is_any_due(stamp) }
+pub fn Machine.has_idle_session(self, stamp: Moment) -> Bool {
+  claim result == any id: SessionId {
+    @sessions.get(id) is some(session) and session.is_idle(stamp)
+  }
+
+  @deadlines.first_due(stamp) is not none
+}
+
+spec fn are_deadlines_of(deadlines: Deadlines, sessions: Map<SessionId, Session>) -> Bool {
+  opaque
+  every id: SessionId { deadlines.get(id) == sessions.get(id)?.deadline() }
+}
 
 // Returns the sessions that expired, and the requests that they held.
 fn expire(
@@ -375,6 +387,23 @@ fn expire(
   edit deadlines: Deadlines,
   now: Moment,
 ) -> (List<SessionId>, List<RequestId>) {
+  proved require are_deadlines_of(deadlines, sessions)
+  claim are_deadlines_of(deadlines, sessions)
+  claim every id: SessionId {
+    result.0.has(id) == ((old sessions).get(id) is some(session) and session.is_idle(now))
+  }
+
+  claim every id: SessionId {
+    identical(sessions.get(id), if result.0.has(id) { none } else { (old sessions).get(id) })
+  }
+
+  claim every request: RequestId {
+    result.1.has(request)
+      == (result.0.has(request.session)
+        and (old sessions).get(request.session) is some(session)
+        and session.held_edit(request.number) is not none)
+  }
+
   expired = deadlines.take_due(now)
   var dropped = List<RequestId>()
   for at, id in expired {
@@ -388,7 +417,17 @@ fn expire(
     dropped.append(sessions[id].held_requests(id))
   }
 
-  for id in expired { sessions.swap_remove(id) }
+  for at, id in expired {
+    invariant every other: SessionId {
+      identical(
+        sessions.get(other),
+        if expired[..at].has(other) { none } else { (old sessions).get(other) },
+      )
+    }
+
+    sessions.swap_remove(id)
+  }
+
   (expired, dropped)
 }
 
@@ -399,6 +438,8 @@ fn Session.new(timeout: Duration, now: Moment, ordered_from: Int?) -> Session {
   received = Receipt { through: first - 1 }
   Session { timeout, last_heard: now, received, order: Order { first, next: first } }
 }
+
+spec fn Session.is_idle(self, now: Moment) -> Bool { now - @last_heard >= @timeout }
 
 fn Session.deadline(self) -> Deadline { @last_heard - Moment.epoch() + @timeout }
 
@@ -420,6 +461,7 @@ fn Session.hear(
   now: Moment,
   edit deadlines: Deadlines,
 ) -> List<RequestId> {
+  proved require deadlines.get(id) == @deadline()
   claim every request: RequestId {
     result.has(request)
       == (request.session == id
