@@ -1,17 +1,15 @@
 # Notes
 
 ## Open questions about the spec
-- What should `close` do while edits given before it still have no verdict? The ticket doesn't say.
-  Here it waits for them, since closing at once would lose those edits, or free replies that their
-  client doesn't have (rule 3).
+None.
 
 ## Rules that must always hold
 1. My request changes the list at most once, however often I retry it and whoever leads.
 2. If my retry is answered, the answer is the one that the request got when it ran.
 3. My reply is kept until I say that I have it, or until my session expires. A close says that I have
    them all, so I send one only when I do.
-4. Every replica expires my session at the same log position, and only once it has been idle for its
-   whole timeout, by the log's timestamps.
+4. Every replica expires my session at the same log position: the first entry that finds it idle for
+   its whole timeout, by the log's timestamps.
 5. Once my session has expired, its requests are refused, and are never run as new.
 6. An edit that I was told about is never lost: every replica applies the same log in the same order.
 7. Each of my edits is sent under one id of its own, in a session that I opened, and its verdict goes

@@ -248,8 +248,9 @@ should be.
   the nodes is down, isolated or partitioned off. With about 800 nodes or more, the election can fail
   (see REVIEWS.md).
 - A leader sends the replies to all the requests that its entry releases.
-- Of one client's opens that commit together, a leader answers just the last. So an edit that waits out
-  an outage runs, if its client's opens kept reaching the leader.
+- Of one client's opens that commit together, a leader answers just the last. With the default
+  timeout and up to five nodes, an edit that waits out an outage for its session then runs, so long as
+  its client can still reach the leader.
 - A cluster isn't called stuck while its replicas are catching up or its last sessions are expiring,
   however long that takes. One that only retries or holds elections is.
 - A close is sent, and retried until it's answered, unless its client has no session to end.
