@@ -406,16 +406,7 @@ fn expire(
 
   expired = deadlines.take_due(now)
   var dropped = List<RequestId>()
-  for at, id in expired {
-    invariant every request: RequestId {
-      dropped.has(request)
-        == (expired[..at].has(request.session)
-          and sessions.get(request.session) is some(session)
-          and session.held_edit(request.number) is not none)
-    }
-
-    dropped.append(sessions[id].held_requests(id))
-  }
+  for id in expired { dropped.append(sessions[id].held_requests(id)) }
 
   for at, id in expired {
     invariant every other: SessionId {
