@@ -1,73 +1,58 @@
 # Notes
 
-## Open questions about the spec
-None.
-
 ## Rules that must always hold
-1. My request changes the list at most once, however often I retry it and whoever leads.
+1. My request changes the list at most once, held or not, however often I retry it and whoever leads.
 2. If my retry is answered, the answer is the one that the request got when it ran.
 3. My reply is kept until I say that I have it, or until my session expires. A close says that I have
    them all, so I send one only when I do.
-4. Every replica expires my session at the same log position: the first entry that finds it idle for
-   its whole timeout, by the log's timestamps.
-5. Once my session has expired, its requests are refused, and are never run as new.
-6. An edit that I was told about is never lost: every replica applies the same log in the same order.
+4. Every replica ends my session at the same log position: the first entry that finds it idle for its
+   whole timeout, by the log's timestamps, or that closes it. My close ends no other session.
+5. Once my session has expired or closed, it never comes back, and none of its requests runs, held or
+   not. Their copies are refused, and are never run as new.
+6. An edit that I was told about is never lost. Every replica applies the same log in the same order,
+   and runs each edit, held or not, at the same position.
 7. Each of my edits is sent under one id of its own, in a session that I opened, and its verdict goes
    to nobody else. An edit that I've sent stays in its session.
 8. If my script has only edits, closes and waits, and a timeout of 200 ms or more, every edit runs,
    however long I pause.
 9. A reply to an open from before I took my last session never gives me a session.
-10. If I'm ordered, those of my edits that run do so in the order that I gave them, whoever leads.
-11. A held edit runs at most once, at the same position on every replica, and never after its session
-    has expired.
-12. No edit stays held once all the earlier ones of its session have run.
-13. Every replica closes my session at the same log position, and my close ends no other session.
-14. Once my session is closed, it never comes back, and none of its requests runs.
-15. A cluster that's getting nearer to settled is never called stuck, and one that only retries or holds
+10. If I'm ordered, those of my edits that run do so in the order that I gave them, whoever leads, and
+    none stays held once all the earlier ones of its session have run.
+11. A cluster that's getting nearer to settled is never called stuck, and one that only retries or holds
     elections forever is.
 
 ## Other rules
-- A session's id is the log position that opened it. A repeated open makes a spare session, which
-  expires like any other.
-- Any request, retry or receipt that reaches the log keeps its session alive. Clients send nothing
-  just to keep one alive.
-- A client is quiet from when it hears a verdict that leaves it no edit, waiting or in flight, until
-  it's given another. After half its timeout or more of that, by simulated time, it opens a new session
-  and never uses the old one again. Its request numbers carry on, and the old session is left to expire.
-  A `close` that was given before that edit is still sent first.
-- A client takes the first reply to any of the opens that it has sent since it last took a session. It
-  always uses that session, however slow the reply was.
+These are the ones that neither SPEC.md nor README.md gives.
+
+- A session's id is the log position that opened it. A spare session expires like any other.
+- Any request, retry or receipt that reaches the log keeps its session alive. So does a held copy, whose
+  receipt counts too. Clients send nothing just to keep a session alive.
 - An entry expires sessions before its own command runs, so a retry that's exactly a timeout late is
   refused.
-- The cluster refuses every request of an expired session, even a first try.
-- A client never sends a refused edit again. It reports "session expired", which leaves the outcome
-  unknown, and opens a new session for the edits that it hasn't sent yet.
-- Unless their client is ordered, requests that are in flight together run in the order that they reach
-  the log. A window of 1 keeps them in order.
-- An ordered client's open names the number of its next request, and the session's order starts there.
-  Nothing waits for an earlier session or another client.
-- A held copy gets no reply, so its client goes on retrying it. It keeps its session alive, and its
-  receipt counts. Nobody is told of a dropped request until a retry of it is refused.
-- In the trace, an entry's line comes first, then the requests that it released, then any expiries, and
-  then the session that it closed.
 - A retry is known by its session and number alone. If it carries another edit, that's ignored, even
   while the first copy is held.
 - An edit whose index is out of range counts as executed, and that answer is replayed like any other.
-- Only the leader that took an entry replies to it, and to the held requests that it releases, whoever
-  took those. Of one client's opens that it commits at once, it answers the last in the log, even if
-  that's a late copy which the client will ignore.
+- A client's quiet is measured in simulated time, and exactly half its timeout is enough for it to leave
+  its session. Its request numbers carry on in the next one.
+- A client never sends a refused edit again. It reports "session expired", which leaves the outcome
+  unknown, and opens a new session for the edits that it hasn't sent yet.
+- Nobody is told of a dropped request until a retry of it is refused.
 - A client retries at once if it's redirected. Otherwise it retries after 300 ms, at each node in turn,
   wherever it was redirected in between.
 - A client that has nothing more to send reports its last replies once. If that's lost, they're kept
   until its next request or its session's end. If a close is due, it sends that in place of the report.
-- A leader that hears nothing doesn't step down.
-- The log's time never goes back. A leader whose clock is fast expires sessions early. One whose
-  clock is behind the log carries on from the last timestamp, by the time that has passed since. If it
-  has restarted, it counts only from when it applied that entry again.
+- Only the leader that took an entry replies to it, and to the held requests that it releases, whoever
+  took those. The open that it answers, of several that commit together, is the client's last in the
+  log, even if that's a late copy which the client will ignore.
+- The log's time never goes back. A leader whose clock is behind the log carries on from the last
+  timestamp, by the time that has passed since. If it has restarted, it counts only from when it applied
+  that entry again.
 - Time passes in whole milliseconds, so each `wait` is rounded up to one.
 - A cluster is called stuck if it makes no progress for 60 simulated seconds after its faults end.
   Progress is a verdict for an edit, a leader's step toward where a follower's log matches its own, or
   a session that ends once every edit has a verdict. The last two count only while that leader leads.
+- In the trace, an entry's line comes first, then the requests that it released, then any expiries, and
+  then the session that it closed.
 - A script's clock shifts may add up to 10,000 years, which keeps timestamps in their range. Other
   sizes and durations have no limits: an absurd `--clients`, `--nodes` or `--requests` runs out of
   memory, and `delay ann 1y` takes about an hour.
