@@ -6,7 +6,25 @@ import server/scenarios { CommandResult, run_command, write_file }
 const examples = embed "../examples/"
 const expected = embed "../test/expected/"
 
-fn with_tool(scene: fn()) { scenarios.run(main, autostart: false, scene) }
+pub fn with_tool(scene: fn()) { scenarios.run(main, autostart: false, scene) }
+
+pub fn expect_summary(source: Str, summary: Str) {
+  with_tool(() => {
+    expect run_command("--quiet play -", input: source) == CommandResult { stdout: summary }
+  })
+}
+
+// The trace's lines that have one of these words, without their times.
+pub fn traced(source: Str, wanted: [Str]) -> List<Text> {
+  var found = List<Text>()
+  with_tool(() => {
+    for line in run_command("play -", input: source).stdout.lines() {
+      if wanted.any(word => line.contains(word)) { found.push(line[9..]) }
+    }
+  })
+
+  found
+}
 
 test "each example prints its story" with scenarios {
   (name, source) = examples[each(0..examples.size)]
@@ -18,294 +36,11 @@ test "each example prints its story" with scenarios {
   })
 }
 
-test "a script that can't be read or understood exits with 2" with scenarios {
-  with_tool(() => {
-    expect run_command("play x")
-      == CommandResult { exit_code: 2, stderr: "retries: \"x\": no such file or folder\n" }
-    expect run_command("play -", input: "wait 1s\ncrash\n")
-      == CommandResult { exit_code: 2, stderr: "retries: line 2: expected `crash NODE`\n" }
-    write_file("binary", [0xff])
-    expect run_command("play binary")
-      == CommandResult { exit_code: 2, stderr: "retries: line 1: expected UTF-8\n" }
-  })
-}
-
 test "an item can't send escapes to the terminal" with scenarios {
   with_tool(() => {
     output = run_command("play -", input: "clients ann\r\nann append \u{1b}[2J\r\n").stdout
     expect output.contains("ann#1 append \u{fffd}[2J: EXECUTED") and not output.contains("\u{1b}")
   })
-}
-
-test "--quiet prints only the summary" with scenarios {
-  summary = """
-    request  edit      in the log     client heard
-    ann#1    remove 0  executed at 3  out of range for 0 items
-
-    session  client  state
-    2        ann     live, with 0 saved replies
-
-    The list on every replica: []
-    1 request, 1 copy in the log: 1 executed, 0 replayed, 0 refused.
-    Every rule held.
-
-    """
-  with_tool(() => {
-    expect run_command("play --quiet -", input: "nodes 1\nclients ann\nann remove 0")
-      == CommandResult { stdout: summary }
-  })
-}
-
-test "a seed gives the same run each time, and another seed doesn't" with scenarios {
-  with_tool(() => {
-    first = run_command("random --seed 7")
-    expect first.exit_code == 0 and first.stdout.ends_with("Every rule held.\n")
-    expect run_command("random --seed 7") == first
-    expect run_command("random --seed 8") != first
-  })
-}
-
-test "an option that's out of range exits with 2" with scenarios {
-  option =
-    each("nodes 0", "clients 0", "requests -1", "rounds 0", "window 0", "timeout 0s", "loss 101")
-  with_tool(() => {
-    result = run_command("random --{option}")
-    expect result.exit_code == 2 and result.stdout == ""
-    expect result.stderr.contains("--{option.cut(' ').0}")
-  })
-}
-
-fn expect_summary(source: Str, summary: Str) {
-  with_tool(() => {
-    expect run_command("--quiet play -", input: source) == CommandResult { stdout: summary }
-  })
-}
-
-test "an edit after a long pause runs, in a new session" with scenarios {
-  source = """
-    clients ann
-    ann append a
-    wait 3s
-    ann append b
-    """
-  summary = """
-    request  edit      in the log     client heard
-    ann#1    append a  executed at 3  added at 0
-    ann#2    append b  executed at 7  added at 1
-
-    session  client  state
-    2        ann     expired at 5 on n1 n2 n3
-    6        ann     live, with 0 saved replies
-
-    The list on every replica: [a, b]
-    2 requests, 2 copies in the log: 2 executed, 0 replayed, 0 refused.
-    Every rule held.
-
-    """
-  expect_summary(source, summary)
-}
-
-test "a client that was quiet for just under half its timeout keeps its session" with scenarios {
-  source = """
-    clients ann
-    ann append a
-    wait 1042ms # quiet for 999 ms
-    ann append b
-    """
-  summary = """
-    request  edit      in the log     client heard
-    ann#1    append a  executed at 3  added at 0
-    ann#2    append b  executed at 5  added at 1
-
-    session  client  state
-    2        ann     live, with 0 saved replies
-
-    The list on every replica: [a, b]
-    2 requests, 2 copies in the log: 2 executed, 0 replayed, 0 refused.
-    Every rule held.
-
-    """
-  expect_summary(source, summary)
-}
-
-test "a client that was quiet for exactly half its timeout opens a new session" with scenarios {
-  source = """
-    clients ann
-    ann append a
-    wait 1043ms # quiet for 1,000 ms
-    ann append b
-    """
-  summary = """
-    request  edit      in the log     client heard
-    ann#1    append a  executed at 3  added at 0
-    ann#2    append b  executed at 6  added at 1
-
-    session  client  state
-    2        ann     live, with 0 saved replies
-    5        ann     live, with 0 saved replies
-
-    The list on every replica: [a, b]
-    2 requests, 2 copies in the log: 2 executed, 0 replayed, 0 refused.
-    Every rule held.
-
-    """
-  expect_summary(source, summary)
-}
-
-test "an edit that was sent stays in its session, however long its verdict takes" with scenarios {
-  source = """
-    clients ann
-    ann append a
-    settle
-    deafen ann
-    ann append b
-    wait 100ms
-    isolate ann
-    wait 3s
-    settle
-    ann append c
-    """
-  summary = """
-    request  edit      in the log                   client heard
-    ann#1    append a  executed at 3                added at 0
-    ann#2    append b  executed at 5, refused at 7  session expired
-    ann#3    append c  executed at 9                added at 2
-
-    session  client  state
-    2        ann     expired at 6 on n1 n2 n3
-    8        ann     live, with 0 saved replies
-
-    The list on every replica: [a, b, c]
-    3 requests, 4 copies in the log: 3 executed, 0 replayed, 1 refused.
-    Every rule held.
-
-    """
-  expect_summary(source, summary)
-}
-
-test "a late reply for a spare session is ignored after an expiry" with scenarios {
-  source = """
-    nodes 1
-    clients ann
-    window 1
-    timeout 1s
-    delay ann 500ms
-    ann append a
-    wait 1ms
-    heal
-    wait 400ms
-    delay n1 3s
-    wait 200ms
-    heal
-    isolate ann
-    ann append b
-    ann append c
-    wait 2600ms
-    heal
-    delay ann 150ms
-    wait 290ms
-    heal
-    """
-  summary = """
-    request  edit      in the log      client heard
-    ann#1    append a  executed at 3   added at 0
-    ann#2    append b  refused at 8    session expired
-    ann#3    append c  executed at 10  added at 1
-
-    session  client  state
-    2        ann     expired at 6 on n1
-    5        ann     expired at 7 on n1
-    9        ann     live, with 0 saved replies
-
-    The list on every replica: [a, c]
-    3 requests, 3 copies in the log: 2 executed, 0 replayed, 1 refused.
-    Every rule held.
-
-    """
-  expect_summary(source, summary)
-}
-
-test "a late reply for a spare session is ignored after a pause" with scenarios {
-  source = """
-    nodes 1
-    clients ann
-    timeout 1s
-    delay ann 500ms
-    ann append a
-    wait 1ms
-    heal
-    wait 400ms
-    delay n1 3s
-    wait 200ms
-    heal
-    wait 2800ms
-    delay ann 200ms
-    ann append b
-    wait 1ms
-    heal
-    """
-  summary = """
-    request  edit      in the log     client heard
-    ann#1    append a  executed at 3  added at 0
-    ann#2    append b  executed at 9  added at 1
-
-    session  client  state
-    2        ann     expired at 6 on n1
-    5        ann     expired at 7 on n1
-    8        ann     live, with 0 saved replies
-
-    The list on every replica: [a, b]
-    2 requests, 2 copies in the log: 2 executed, 0 replayed, 0 refused.
-    Every rule held.
-
-    """
-  expect_summary(source, summary)
-}
-
-test "the reply to an open's first try is taken, even after a second try" with scenarios {
-  source = """
-    nodes 1
-    clients ann
-    delay n1 400ms
-    ann append a
-    wait 1s
-    """
-  summary = """
-    request  edit      in the log                    client heard
-    ann#1    append a  executed at 4, replayed at 5  added at 0
-
-    session  client  state
-    2        ann     live, with 0 saved replies
-    3        ann     live, with 0 saved replies
-
-    The list on every replica: [a]
-    1 request, 2 copies in the log: 1 executed, 1 replayed, 0 refused.
-    Every rule held.
-
-    """
-  expect_summary(source, summary)
-}
-
-test "a session that was just taken is used, however short its timeout" with scenarios {
-  source = """
-    nodes 1
-    clients ann
-    timeout 1ms
-    ann append a
-    """
-  summary = """
-    request  edit      in the log    client heard
-    ann#1    append a  refused at 4  session expired
-
-    session  client  state
-    2        ann     expired at 3 on n1
-
-    The list on every replica: []
-    1 request, 1 copy in the log: 0 executed, 0 replayed, 1 refused.
-    Every rule held.
-
-    """
-  expect_summary(source, summary)
 }
 
 test "a remove that overtakes an append is held until the append has run" with scenarios {
@@ -582,18 +317,6 @@ test "the line on held requests is there even if the ordered client sends nothin
     output = run_command("--quiet play -", input: "clients ann bo\nordered bo\nann append a").stdout
     expect output.ends_with("refused.\n0 requests held: 0 executed, 0 dropped.\nEvery rule held.\n")
   })
-}
-
-// The trace's lines that have one of these words, without their times.
-fn traced(source: Str, wanted: [Str]) -> List<Text> {
-  var found = List<Text>()
-  with_tool(() => {
-    for line in run_command("play -", input: source).stdout.lines() {
-      if wanted.any(word => line.contains(word)) { found.push(line[9..]) }
-    }
-  })
-
-  found
 }
 
 test "what a receipt frees stays on its entry's line, held or not" with scenarios {
