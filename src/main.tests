@@ -1,14 +1,24 @@
-// These tests run the real main on a simulated machine.
+// Helpers for the tests in end_to_end/, which run the real main on a simulated machine. Each topic
+// has a file there, and a test that a script prints something goes in its topic's file, with that
+// output written out.
 import server/scenarios { CommandResult, run_command, write_file }
 
 const examples = embed "../examples/"
-const expected = embed "../test/expected/"
 
 pub fn with_tool(scene: fn()) { scenarios.run(main, autostart: false, scene) }
 
+// The script prints just this summary, with --quiet.
 pub fn expect_summary(source: Str, summary: Str) {
   with_tool(() => {
     expect run_command("--quiet play -", input: source) == CommandResult { stdout: summary }
+  })
+}
+
+// The script, read from a file, prints just this trace and summary.
+pub fn expect_story(source: Str, story: Str) {
+  with_tool(() => {
+    write_file("script", source)
+    expect run_command("play script") == CommandResult { stdout: story }
   })
 }
 
@@ -24,12 +34,14 @@ pub fn traced(source: Str, wanted: [Str]) -> List<Text> {
   found
 }
 
-test "each example prints its story" with scenarios {
-  (name, source) = examples[each(0..examples.size)]
-  (_, output) = expected.first_where(((each_name, _)) => each_name == name.replace(".txt", ".out"))
-    else panic("every example has its output in test/expected")
-  with_tool(() => {
-    write_file("script", source)
-    expect run_command("play script") == CommandResult { stdout: output.utf8_lossy() }
-  })
+// The script of this name in examples/.
+pub fn example(name: Str) -> Text {
+  (_, source) = examples.first_where(((file, _)) => file == name) else panic("no such example")
+  source.utf8_lossy()
+}
+
+// A new example fails this. Give it a test with `expect_story`, and then list it here.
+test "no example is without a test" {
+  expect examples.map(((name, _)) => name).sorted()
+    == ["closed.txt", "expired.txt", "held.txt", "late-copy.txt", "lost-reply.txt"]
 }
