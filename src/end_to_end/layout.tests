@@ -139,3 +139,27 @@ test "a table leaves out invisible direction marks, and doesn't count them" with
     ]
   })
 }
+
+test "a table leaves out a direction mark, and the list shows it as U+FFFD" with scenarios {
+  source = """
+    nodes 1
+    clients ann
+    window 1
+    ann append 茶
+    ann append a\u{200f}b\u{7}c
+    """
+  summary = """
+    request  edit         in the log     client heard
+    ann#1    append 茶    executed at 3  added at 0
+    ann#2    append ab\u{fffd}c  executed at 4  added at 1
+
+    session  client  state
+    2        ann     live, with 0 saved replies
+
+    The list on every replica: [茶, a\u{fffd}b\u{fffd}c]
+    2 requests, 2 copies in the log: 2 executed, 0 replayed, 0 refused.
+    Every rule held.
+
+    """
+  expect_summary(source, summary)
+}

@@ -228,3 +228,26 @@ test "a session that was just taken is used, however short its timeout" with sce
     """
   expect_summary(source, summary)
 }
+
+test "an idle session expires, though its leader's clock is set back" with scenarios {
+  source = """
+    clients ann
+    ann append milk
+    settle
+    clock n1 -1h
+    wait 2500ms
+    """
+  summary = """
+    request  edit         in the log     client heard
+    ann#1    append milk  executed at 3  added at 0
+
+    session  client  state
+    2        ann     expired at 5 on n1 n2 n3
+
+    The list on every replica: [milk]
+    1 request, 1 copy in the log: 1 executed, 0 replayed, 0 refused.
+    Every rule held.
+
+    """
+  expect_summary(source, summary)
+}

@@ -1,6 +1,6 @@
 // Requests that are sent again, and then executed, replayed or refused.
 import server/scenarios
-import ../main { example, expect_story }
+import ../main { example, expect_story, expect_summary }
 
 test "the next leader replays the replies that were lost with the last one" with scenarios {
   story = """
@@ -162,4 +162,121 @@ test "every replica expires a session at one position, and its retry is refused"
 
     """
   expect_story(example("expired.txt"), story)
+}
+
+test "a remove that's retried at the next leader is replayed, and doesn't run again"
+    with scenarios {
+  source = """
+    clients ann
+    ann append milk
+    settle
+    deafen ann
+    ann remove 0
+    wait 100ms
+    crash n1
+    heal
+    elect n2
+    wait 500ms
+    """
+  story = """
+      0.000  > elect n1
+      0.000  > settle
+      0.010  n1 leads term 1
+      0.012  log 1 [0.010] tick
+      0.068  > ann append milk
+      0.068  > settle
+      0.069  ann sends open to n1
+      0.085  log 2 [0.078] ann opens session 2
+      0.094  ann sends #1 to n1
+      0.109  log 3 [0.097] ann#1 append milk: EXECUTED, added at 0
+      0.111  ann hears #1: added at 0
+      0.111  ann sends a receipt to n1
+      0.118  log 4 [0.114] receipt from ann; frees #1
+      0.173  > deafen ann
+      0.173  > ann remove 0
+      0.173  > wait 100ms
+      0.174  ann sends #2 to n1
+      0.183  log 5 [0.177] ann#2 remove 0: EXECUTED, removed milk
+      0.273  > crash n1
+      0.273  > heal
+      0.273  > elect n2
+      0.273  > wait 500ms
+      0.280  n2 leads term 2
+      0.293  log 6 [0.280] tick
+      0.474  ann resends #2 to n2
+      0.489  log 7 [0.478] ann#2 remove 0: REPLAYED, removed milk
+      0.491  ann hears #2: removed milk
+      0.491  ann sends a receipt to n2
+      0.499  log 8 [0.495] receipt from ann; frees #2
+      0.773  > settle
+
+    request  edit         in the log                    client heard
+    ann#1    append milk  executed at 3                 added at 0
+    ann#2    remove 0     executed at 5, replayed at 7  removed milk
+
+    session  client  state
+    2        ann     live, with 0 saved replies
+
+    The list on every replica: []
+    2 requests, 3 copies in the log: 2 executed, 1 replayed, 0 refused.
+    Every rule held.
+
+    """
+  expect_story(source, story)
+}
+
+test "a request that only a deposed leader took runs once, under the next" with scenarios {
+  source = """
+    clients ann
+    ann append milk
+    settle
+    partition n1
+    ann insert 0 tea
+    wait 50ms
+    elect n2
+    wait 1s
+    """
+  summary = """
+    request  edit          in the log     client heard
+    ann#1    append milk   executed at 3  added at 0
+    ann#2    insert 0 tea  executed at 6  added at 0
+
+    session  client  state
+    2        ann     live, with 0 saved replies
+
+    The list on every replica: [tea, milk]
+    2 requests, 2 copies in the log: 2 executed, 0 replayed, 0 refused.
+    Every rule held.
+
+    """
+  expect_summary(source, summary)
+}
+
+test "a first try that arrives after its retry's reply was reported is refused" with scenarios {
+  source = """
+    clients ann
+    ann append milk
+    settle
+    delay ann 1s
+    ann remove 0
+    wait 100ms
+    heal
+    wait 500ms
+    ann append eggs
+    """
+  summary = """
+    request  edit         in the log                   client heard
+    ann#1    append milk  executed at 3                added at 0
+    ann#2    remove 0     executed at 5, refused at 9  removed milk
+    ann#3    append eggs  executed at 7                added at 0
+
+    session  client  state
+    2        ann     live, with 0 saved replies
+
+    The list on every replica: [eggs]
+    3 requests, 4 copies in the log: 3 executed, 0 replayed, 1 refused.
+    Every rule held.
+
+    """
+  expect_summary(source, summary)
 }
