@@ -10,11 +10,12 @@ pub type Window = Int where it >= 1
 
 pub type Effect = send(NodeId, Command) | received(RequestId, Verdict)
 
+// What a client knows of its session.
 type Link =
-  | closed
+  | no_session  // It has yet to open one, or has left its last.
   | opening(Attempt)
-  | open
-  | ending  // The session has expired, but some of its requests still have no verdict.
+  | live
+  | expired  // It has heard so, but some of the session's requests may still have no verdict.
   | closing(Attempt)
 
 // The latest try at a command.
@@ -34,7 +35,7 @@ pub type Client {
   session_timeout: Duration,
   is_ordered: Bool,
   search: Search,
-  link: Link = :closed,
+  link: Link = :no_session,
   pub readonly session: SessionId = 0,  // The latest one, or 0 before the first.
   unsent: Deque<Edit> = Deque(),
   pending: Map<Int, Pending> = Map(),
@@ -58,7 +59,7 @@ pub type Client {
       and @sent_in[number - 1] == @session
   }
 
-  claim if @link is :closed | :opening(_) | :closing(_) { @pending.is_empty() }
+  claim if @link is :no_session | :opening(_) | :closing(_) { @pending.is_empty() }
   claim if @is_opening() { not @unsent.is_empty() }
 
   // An edit that's given after a close goes in a later session than the one before it.
@@ -71,7 +72,7 @@ pub type Client {
   claim every number in @closed_after {
     number < @last_number
       or @closes.items().has(number)
-      or number == @last_number and (@link is not :open or @sent_in.last() != @session)
+      or number == @last_number and (@link is not :live or @sent_in.last() != @session)
   }
 
   claim every at, number in @closes.items() {
@@ -81,10 +82,10 @@ pub type Client {
   }
 
   // It only closes the session of the edit that came just before the close.
-  claim if @link is :open and @unsent.is_empty() { @sent_in.last() == @session }
+  claim if @link is :live and @unsent.is_empty() { @sent_in.last() == @session }
   claim if @link is :closing(_) { @closes.first() == @last_number }
   claim if @closes.first() == @last_number {
-    @sent_in.last() == @session and @link is :open | :ending | :closing(_)
+    @sent_in.last() == @session and @link is :live | :expired | :closing(_)
   }
 
   // It uses no session but one that it was told of.
@@ -130,7 +131,7 @@ pub fn Client.enqueue(edit self, now: Duration, take change: Edit) {
 
   // After a long quiet, its session might expire before the edit got there.
   is_quiet = @unfinished() == 0 and @closes.is_empty()
-  if is_quiet and (now - @last_verdict_at) * 2 >= @session_timeout { @link = :closed }
+  if is_quiet and (now - @last_verdict_at) * 2 >= @session_timeout { @link = :no_session }
 
   @given = proof_only(@given + [change])
   @unsent.push_back(change)
@@ -143,7 +144,7 @@ pub fn Client.close(edit self) {
 
   last_edit = @last_number + @unsent.size
   @closed_after = proof_only(@closed_after + [last_edit])
-  has_session_to_end = @link is :open or not @unsent.is_empty()
+  has_session_to_end = @link is :live or not @unsent.is_empty()
   if has_session_to_end and @closes.last() != last_edit { @closes.push_back(last_edit) }
 }
 
@@ -175,14 +176,14 @@ pub fn Client.tick(edit self, elapsed: Duration, edit effects: List<Effect>) {
     }
   }
 
-  if @link is :open and @pending.is_empty() and @is_close_next() {
+  if @link is :live and @pending.is_empty() and @is_close_next() {
     @link = :closing(Attempt { node: @search.target })
     effects.push(:send(@search.target, :close(@session)))
   }
 
   // A request is never moved to a new session, where it would look new.
-  if @link is :ending and @pending.is_empty() { @leave_session() }
-  if @link is :closed and not @unsent.is_empty() {
+  if @link is :expired and @pending.is_empty() { @leave_session() }
+  if @link is :no_session and not @unsent.is_empty() {
     @link = :opening(Attempt { node: @search.target })
     effects.push(:send(@search.target, @open_command()))
   }
@@ -192,7 +193,7 @@ pub fn Client.tick(edit self, elapsed: Duration, edit effects: List<Effect>) {
     if request.attempt.renew_if_due(elapsed, edit @search) { due.push(number) }
   }
 
-  while @link is :open and @pending.size < @window and not @is_close_next() {
+  while @link is :live and @pending.size < @window and not @is_close_next() {
     change = @unsent.pop_front() else break
     @last_number += 1
     @sent_in = proof_only(@sent_in + [@session])
@@ -204,7 +205,7 @@ pub fn Client.tick(edit self, elapsed: Duration, edit effects: List<Effect>) {
 
   // This is sent only once. If it's lost, the next request or the session's expiry frees the
   // replies.
-  if @owes_receipt and @link is :open and @pending.is_empty() {
+  if @owes_receipt and @link is :live and @pending.is_empty() {
     effects.push(:send(@search.target, :report(@session, Frozen.of(@receipt()))))
   }
 
@@ -241,14 +242,14 @@ pub fn Client.receive(
     :done(:opened(session, previous)) => {
       if @link is :opening(_) and previous == @session and session > @session {
         @session = session
-        @link = :open
+        @link = :live
       }
     }
     :done(:decided(id, verdict)) => if id.session == @session and @pending.has(id.number) {
       @pending.swap_remove(id.number)
       @owes_receipt = true
       @last_verdict_at = now
-      if verdict is :refused(:expired) { @link = :ending }
+      if verdict is :refused(:expired) { @link = :expired }
       effects.push(:received(id, verdict))
     }
     :done(:closed(session) | :already_gone(session)) => {
@@ -260,7 +261,7 @@ pub fn Client.receive(
 
 pub spec fn Client.is_opening(self) -> Bool { @link is :opening(_) }
 
-spec fn Client.is_in_session(self) -> Bool { @link is :open | :ending }
+spec fn Client.is_in_session(self) -> Bool { @link is :live | :expired }
 
 spec fn Client.awaits(self, id: RequestId) -> Bool {
   @pending.has(id.number) and @sent_in.get(id.number - 1) == id.session
@@ -283,9 +284,9 @@ spec fn Client.may_send(self, effect: Effect) -> Bool {
       and @is_in_session()
       and @awaits(id)
       and @given.get(id.number - 1) == change
-      and @is_true(receipt)
+      and @is_exact_receipt(receipt)
     :send(_, :report(session, receipt)) =>
-      session == @session and @is_in_session() and @is_true(receipt)
+      session == @session and @is_in_session() and @is_exact_receipt(receipt)
     :send(_, :close(session)) => session == @session
       and @sent_in.last() == session
       and @closed_after.has(@last_number)
@@ -295,7 +296,8 @@ spec fn Client.may_send(self, effect: Effect) -> Bool {
   }
 }
 
-spec fn Client.is_true(self, receipt: Receipt) -> Bool {
+// Whether the receipt covers the requests that have had a verdict, and no others.
+spec fn Client.is_exact_receipt(self, receipt: Receipt) -> Bool {
   every number: Int {
     receipt.covers(number) == (number <= @last_number and not @pending.has(number))
   }
@@ -306,10 +308,10 @@ fn Client.is_close_next(self) -> Bool { @closes.first() == @last_number }
 
 // The session is gone, whether it was closed or expired, so a close of it has nothing left to do.
 fn Client.leave_session(edit self) {
-  proved require @pending.is_empty() and @link is :ending | :closing(_)
+  proved require @pending.is_empty() and @link is :expired | :closing(_)
 
   if @is_close_next() { _ = @closes.pop_front() }
-  @link = :closed
+  @link = :no_session
 }
 
 fn Client.open_command(self) -> Command {
@@ -330,7 +332,7 @@ fn Client.send_requests(self, numbers: [Int], edit effects: List<Effect>) {
 
 fn Client.receipt(self) -> Receipt {
   // It never reports a request that it's still waiting for, or one that it has yet to send.
-  claim @is_true(result)
+  claim @is_exact_receipt(result)
 
   Receipt { through: @last_number, missing: Set.of(@pending.keys()) }
 }
