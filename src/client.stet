@@ -164,52 +164,12 @@ pub fn Client.tick(edit self, elapsed: Duration, edit effects: List<Effect>) {
     @pending.has(number) == ((old @pending).has(number) or number > old @last_number)
   }
 
-  if edit @link is :opening(attempt) {
-    if attempt.renew_if_due(elapsed, edit @search) {
-      effects.push(:send(@search.target, @open_command()))
-    }
-  }
-
-  if edit @link is :closing(attempt) {
-    if attempt.renew_if_due(elapsed, edit @search) {
-      effects.push(:send(@search.target, :close(@session)))
-    }
-  }
-
-  if @link is :live and @pending.is_empty() and @is_close_next() {
-    @link = :closing(Attempt { node: @search.target })
-    effects.push(:send(@search.target, :close(@session)))
-  }
-
-  // A request is never moved to a new session, where it would look new.
-  if @link is :expired and @pending.is_empty() { @leave_session() }
-  if @link is :no_session and not @unsent.is_empty() {
-    @link = :opening(Attempt { node: @search.target })
-    effects.push(:send(@search.target, @open_command()))
-  }
-
-  var due = List<Int>()
-  for number, edit request in @pending {
-    if request.attempt.renew_if_due(elapsed, edit @search) { due.push(number) }
-  }
-
-  while @link is :live and @pending.size < @window and not @is_close_next() {
-    change = @unsent.pop_front() else break
-    @last_number += 1
-    @sent_in = proof_only(@sent_in + [@session])
-    @pending[@last_number] = Pending { change, attempt: Attempt { node: @search.target } }
-    due.push(@last_number)
-  }
-
-  if not due.is_empty() { @send_requests(due.sorted(), edit effects) }
-
-  // This is sent only once. If it's lost, the next request or the session's expiry frees the
-  // replies.
-  if @owes_receipt and @link is :live and @pending.is_empty() {
-    effects.push(:send(@search.target, :report(@session, Frozen.of(@receipt()))))
-  }
-
-  if @pending.is_empty() { @owes_receipt = false }
+  // The receipt has to come last. None is sent if a request has just carried it, or if a close has
+  // taken its place. The other two never send in the same tick, since an open or a close waits
+  // until nothing is in flight.
+  @send_open_or_close(elapsed, edit effects)
+  @send_requests(elapsed, edit effects)
+  @send_last_receipt(edit effects)
 }
 
 pub fn Client.receive(
@@ -259,6 +219,133 @@ pub fn Client.receive(
   }
 }
 
+fn Client.send_open_or_close(edit self, elapsed: Duration, edit effects: List<Effect>) {
+  // This comes first, so that the next session's open goes out at once. It waits for the verdicts,
+  // because a request is never moved to a new session, where it would look new.
+  if @link is :expired and @pending.is_empty() { @leave_session() }
+
+  is_due = match edit @link {
+    :opening(attempt) | :closing(attempt) => attempt.renew_if_due(elapsed, edit @search)
+    :no_session => @begin_opening()
+    :live => @begin_closing()
+    :expired => false
+  }
+
+  if not is_due { return }
+  command = if @link is :closing(_) { :close(@session) } else { @open_command() }
+  effects.push(:send(@search.target, command))
+}
+
+// Returns false if it has no edit that needs a session.
+fn Client.begin_opening(edit self) -> Bool {
+  proved require @link is :no_session
+
+  if @unsent.is_empty() { return false }
+  @link = :opening(Attempt { node: @search.target })
+  true
+}
+
+// Returns false unless a close is next, and every edit before it has a verdict.
+fn Client.begin_closing(edit self) -> Bool {
+  proved require @link is :live
+
+  if not (@pending.is_empty() and @is_close_next()) { return false }
+  @link = :closing(Attempt { node: @search.target })
+  true
+}
+
+// Whether it has sent all the edits that were given before a close.
+fn Client.is_close_next(self) -> Bool { @closes.first() == @last_number }
+
+// The session is gone, whether it was closed or expired, so a close of it has nothing left to do.
+fn Client.leave_session(edit self) {
+  proved require @pending.is_empty() and @link is :expired | :closing(_)
+
+  if @is_close_next() { _ = @closes.pop_front() }
+  @link = :no_session
+}
+
+fn Client.open_command(self) -> Command {
+  :open(@session_timeout, @session, if @is_ordered { @last_number + 1 } else { none })
+}
+
+// Retries go first, so that new requests are sent to the node that the retries have moved on to.
+fn Client.send_requests(edit self, elapsed: Duration, edit effects: List<Effect>) {
+  var due = List<Int>()
+  @renew_overdue(elapsed, edit due)
+  @fill_window(edit due)
+  if not due.is_empty() { @send_copies(due.sorted(), edit effects) }
+}
+
+// Adds the number of each request that it's time to retry.
+fn Client.renew_overdue(edit self, elapsed: Duration, edit due: List<Int>) {
+  for number, edit request in @pending {
+    if request.attempt.renew_if_due(elapsed, edit @search) { due.push(number) }
+  }
+}
+
+// Makes requests of as many edits as there's room for, up to the next close, and adds their
+// numbers.
+fn Client.fill_window(edit self, edit due: List<Int>) {
+  while @link is :live and @pending.size < @window and not @is_close_next() {
+    change = @unsent.pop_front() else break
+    @last_number += 1
+    @sent_in = proof_only(@sent_in + [@session])
+    @pending[@last_number] = Pending { change, attempt: Attempt { node: @search.target } }
+    due.push(@last_number)
+  }
+}
+
+fn Client.send_copies(self, numbers: [Int], edit effects: List<Effect>) {
+  claim (old effects).is_prefix_of(effects)
+  claim every at in old effects.size..effects.size { @may_send(effects[at]) }
+
+  receipt = Frozen.of(@receipt())
+  for number in numbers {
+    request = @pending[number]
+    id = RequestId { session: @session, number }
+    effects.push(:send(request.attempt.node, :request(id, request.change, receipt)))
+  }
+}
+
+// This is sent only once. If it's lost, the next request or the session's expiry frees the replies.
+fn Client.send_last_receipt(edit self, edit effects: List<Effect>) {
+  if not (@owes_receipt and @pending.is_empty()) { return }
+  @owes_receipt = false
+  if @link is :live {
+    effects.push(:send(@search.target, :report(@session, Frozen.of(@receipt()))))
+  }
+}
+
+fn Client.receipt(self) -> Receipt {
+  // It never reports a request that it's still waiting for, or one that it has yet to send.
+  claim @is_exact_receipt(result)
+
+  Receipt { through: @last_number, missing: Set.of(@pending.keys()) }
+}
+
+// Returns true if it's time for another try. If the target was the one that didn't answer, the
+// client moves on to another node.
+fn Attempt.renew_if_due(edit self, elapsed: Duration, edit search: Search) -> Bool {
+  @until_retry -= elapsed
+  if @until_retry > 0s { return false }
+  if search.target == @node { search.move_on() }
+  self = Attempt { node: search.target }
+  true
+}
+
+// Each node gets its turn, apart from the one that just failed to answer. The turn doesn't follow
+// redirects, or the followers of a deposed leader could keep the client from ever getting further.
+fn Search.move_on(edit self) {
+  @guess = (@guess + 1) % @cluster_size
+  if @guess == @target { @guess = (@guess + 1) % @cluster_size }
+  @target = @guess
+}
+
+fn Attempt.hurry_if_sent_to(edit self, node: NodeId) {
+  if @node == node { @until_retry = 0s }
+}
+
 pub spec fn Client.is_opening(self) -> Bool { @link is :opening(_) }
 
 spec fn Client.is_in_session(self) -> Bool { @link is :live | :expired }
@@ -301,60 +388,4 @@ spec fn Client.is_exact_receipt(self, receipt: Receipt) -> Bool {
   every number: Int {
     receipt.covers(number) == (number <= @last_number and not @pending.has(number))
   }
-}
-
-// Whether it has sent all the edits that were given before a close.
-fn Client.is_close_next(self) -> Bool { @closes.first() == @last_number }
-
-// The session is gone, whether it was closed or expired, so a close of it has nothing left to do.
-fn Client.leave_session(edit self) {
-  proved require @pending.is_empty() and @link is :expired | :closing(_)
-
-  if @is_close_next() { _ = @closes.pop_front() }
-  @link = :no_session
-}
-
-fn Client.open_command(self) -> Command {
-  :open(@session_timeout, @session, if @is_ordered { @last_number + 1 } else { none })
-}
-
-fn Client.send_requests(self, numbers: [Int], edit effects: List<Effect>) {
-  claim (old effects).is_prefix_of(effects)
-  claim every at in old effects.size..effects.size { @may_send(effects[at]) }
-
-  receipt = Frozen.of(@receipt())
-  for number in numbers {
-    request = @pending[number]
-    id = RequestId { session: @session, number }
-    effects.push(:send(request.attempt.node, :request(id, request.change, receipt)))
-  }
-}
-
-fn Client.receipt(self) -> Receipt {
-  // It never reports a request that it's still waiting for, or one that it has yet to send.
-  claim @is_exact_receipt(result)
-
-  Receipt { through: @last_number, missing: Set.of(@pending.keys()) }
-}
-
-// Returns true if it's time for another try. If the target was the one that didn't answer, the
-// client moves on to another node.
-fn Attempt.renew_if_due(edit self, elapsed: Duration, edit search: Search) -> Bool {
-  @until_retry -= elapsed
-  if @until_retry > 0s { return false }
-  if search.target == @node { search.move_on() }
-  self = Attempt { node: search.target }
-  true
-}
-
-// Each node gets its turn, apart from the one that just failed to answer. The turn doesn't follow
-// redirects, or the followers of a deposed leader could keep the client from ever getting further.
-fn Search.move_on(edit self) {
-  @guess = (@guess + 1) % @cluster_size
-  if @guess == @target { @guess = (@guess + 1) % @cluster_size }
-  @target = @guess
-}
-
-fn Attempt.hurry_if_sent_to(edit self, node: NodeId) {
-  if @node == node { @until_retry = 0s }
 }
