@@ -2,8 +2,8 @@
 // no node can, such as which replies really reached their clients. It shares no logic with the code
 // that it checks, and should stay that way.
 import ./cluster { Event }
+import ./commands { Applied, Command, Outcome, RequestId, SessionId, Verdict }
 import ./edits { Answer, Edit }
-import ./machine { Applied, Command, Outcome, RequestId, SessionId, Verdict }
 import ./node { ClientId, Entry, Node, NodeId }
 
 pub table Rule    | text: Str {

@@ -1,6 +1,6 @@
 // Real nodes never break a rule, so these tests forge the events of ones that do.
 import random
-import ./machine { Run }
+import ./commands { Run }
 import ./receipts { Receipt }
 
 const id = RequestId { session: 1, number: 1 }

@@ -1,6 +1,6 @@
 // A client keeps several requests in flight, and retries each one until it has a verdict.
+import ./commands { Command, RequestId, SessionId, Verdict }
 import ./edits { Edit }
-import ./machine { Command, RequestId, SessionId, Verdict }
 import ./node { NodeId, Reply }
 import ./receipts { Receipt }
 

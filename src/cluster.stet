@@ -2,8 +2,8 @@
 // same steps always give the same run.
 import random
 import ./client { Client, Window }
+import ./commands { Applied, Command, RequestId, Verdict }
 import ./edits { Edit }
-import ./machine { Applied, Command, RequestId, Verdict }
 import ./network { Fault, Network, Packet }
 import ./node { ClientId, Entry, Message, Node, NodeId, Reply }
 import ./raft { Letter }

@@ -1,7 +1,7 @@
 // When each session is due to expire, soonest first, so that finding those that are due doesn't
 // mean looking at them all.
 import sorted
-import ./machine { SessionId }
+import ./commands { SessionId }
 
 // A time since the epoch. A Moment would be clamped if a timeout were long enough.
 pub type Deadline = Duration
@@ -59,7 +59,8 @@ pub fn Deadlines.first_due(self, now: Moment) -> (Deadline, SessionId)? {
   if soonest.0 <= now - Moment.epoch() { soonest } else { none }
 }
 
-// Removes the sessions that are due, and returns them, oldest first.
+// Removes the sessions that are due, and returns them by id, whichever was due first. That's the
+// order in which an entry names its expiries.
 pub fn Deadlines.take_due(edit self, now: Moment) -> List<SessionId> {
   claim every id: SessionId {
     result.has(id) == (old self).is_due(id, now)

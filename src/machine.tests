@@ -1,3 +1,5 @@
+import ./commands { Verdict }
+
 // A request from a client that has the replies to the numbers in `received`, and no others.
 fn request(session: SessionId, number: Int, change: Edit, received: [Int] = []) -> Command {
   :request(RequestId { session, number }, change, receipt_for(received))
@@ -252,7 +254,7 @@ test "a close drops what its session held" {
   expect machine.items.is_empty()
 }
 
-test "sessions that expire together are named oldest first, whichever was due first" {
+test "sessions that expire together are named by id, whichever was due first" {
   var machine = Machine()
   for timeout in [9s, 7s, 8s, 1s, 20s] { _ = machine.apply(at(0s), :open(timeout, 0, none)) }
   _ = machine.outcome(:report(4, receipt_for([])), time: 500ms)

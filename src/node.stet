@@ -1,7 +1,8 @@
 // The rules that each node follows, which are Raft's. A node does no input or output: each call
 // adds to a list of effects, which its driver carries out afterward.
 import random
-import ./machine { Applied, Command, Machine, Outcome }
+import ./commands { Applied, Command, Outcome }
+import ./machine { Machine }
 import ./raft { Letter, View }
 import ./replay { replay }
 

@@ -1,4 +1,4 @@
-import ./machine { RequestId }
+import ./commands { RequestId }
 import ./receipts { Receipt }
 
 // Some nodes, and the messages between them, which a test delivers by hand.

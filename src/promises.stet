@@ -2,8 +2,9 @@
 // plays out a story for any state and any entries, and is proved to return true. The program never
 // calls them.
 import ./client { Client, Effect }
+import ./commands { Applied, Command, RequestId, SessionId }
 import ./edits { Answer, Edit }
-import ./machine { Applied, Command, Machine, RequestId, SessionId }
+import ./machine { Machine }
 import ./node { NodeId, Reply }
 import ./receipts { Receipt }
 

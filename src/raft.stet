@@ -2,7 +2,7 @@
 // keep these rules, and safety/ proves that nodes which keep them agree. They say nothing about
 // timers. Keep them apart from the code in node.stet, however alike they look, or one slip would
 // change both.
-import ./machine { Applied, Outcome }
+import ./commands { Applied, Outcome }
 import ./node { Append, ClientId, Effect, Entry, Follower, LogEnd, Message, NodeId, Role }
 import ./replay { replay }
 

@@ -1,7 +1,8 @@
 // What a log gives when it's applied from its start. The claims use this to say that a replica's
 // state depends on nothing else. The program never calls it.
+import ./commands { Applied, RequestId, Verdict }
 import ./edits { Answer }
-import ./machine { Applied, Machine, RequestId, Verdict }
+import ./machine { Machine }
 import ./node { Entry }
 
 pub data Replayed { machine: Machine, last: Applied? }

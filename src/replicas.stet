@@ -2,7 +2,7 @@
 // the schedule: any node may stand or restart at any time, and any message that was ever sent may
 // arrive late, again or never. The proof is in safety/.
 import random
-import ./machine { Command, Outcome, RequestId, SessionId, Verdict }
+import ./commands { Command, Outcome, RequestId, SessionId, Verdict }
 import ./node { Append, ClientId, Effect, Entry, LogEnd, Message, Node, NodeId }
 import ./raft { Letter }
 import ./replay as replays { answer_in, replay, verdict_at }

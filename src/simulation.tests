@@ -1,8 +1,8 @@
 // Whole runs with faults. The audit watches each one, and these tests then judge it in other ways.
 import random
 import ./chaos { Chaos }
+import ./commands { Command, Outcome, RequestId, Run, SessionId, Verdict }
 import ./edits { Answer, Edit }
-import ./machine { Command, Outcome, RequestId, Run, SessionId, Verdict }
 import ./network { Percent }
 
 type Few = Int where 1 <= it <= 5

@@ -2,7 +2,8 @@
 import printf
 import unicode
 import ./audit { Audit, Record }
-import ./machine { Machine, SessionId }
+import ./commands { SessionId }
+import ./machine { Machine }
 import ./words
 
 const max_column_width = 60

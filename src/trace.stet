@@ -1,8 +1,8 @@
 // Tells the story of a run as it happens.
 import ./audit { Audit }
 import ./cluster { Event }
+import ./commands { Applied, Command, RequestId, SessionId, Verdict }
 import ./edits { Edit }
-import ./machine { Applied, Command, RequestId, SessionId, Verdict }
 import ./node { ClientId, Entry, NodeId }
 import ./words
 

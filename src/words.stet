@@ -1,7 +1,7 @@
 // How the trace and the summary word things.
 import ./cluster { Step }
+import ./commands { Verdict }
 import ./edits { Answer, Edit }
-import ./machine { Verdict }
 import ./network { Party }
 import ./node { ClientId, NodeId }
 
