@@ -113,7 +113,7 @@ pub fn Audit.check_settled(self, nodes: [Node]) {
   for node in nodes {
     check(node.log == entries and node.machine.position == entries.size, :same_log)
     check(node.machine.items == nodes[0].machine.items, :same_log)
-    check(node.machine.sessions == nodes[0].machine.sessions, :same_log)
+    check(node.machine.sessions.live == nodes[0].machine.sessions.live, :same_log)
   }
 }
 

@@ -164,7 +164,8 @@ fn Cluster.settle<E>(edit self, observe: fn(Duration, Event) fails E) {
 fn Cluster.backlog(self) -> Backlog {
   leader = @leader().map(id => {
     node = @replicas.nodes[id]
-    Leader { term: node.term, unmatched: node.unmatched(), sessions: node.machine.sessions.size }
+    sessions = node.machine.sessions.live.size
+    Leader { term: node.term, unmatched: node.unmatched(), sessions }
   })
 
   Backlog { edits: @unfinished(), leader }

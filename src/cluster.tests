@@ -233,7 +233,7 @@ test "settling waits for a close, whatever became of its first try" {
     cluster.play(step, (_, _) => {})
   }
 
-  expect cluster.nodes().all(node => node.machine.sessions.is_empty())
+  expect cluster.nodes().all(node => node.machine.sessions.live.is_empty())
 }
 
 test "a close doesn't cost a client the reply that it's still waiting for" {

@@ -49,7 +49,7 @@ test "a receipt frees just the replies that it covers, and a late copy is then r
   for number in 1..=3 { _ = machine.verdict(request(1, number, :append("milk"))) }
   applied = machine.apply(at(0s), :report(1, receipt_for([1, 3])))
   expect applied.outcome == :reported and applied.freed.map(id => id.number) == [1, 3]
-  expect machine.sessions[1].replies.keys() == [2]
+  expect machine.sessions.live[1].replies.keys() == [2]
   expect machine.verdict(request(1, 3, :append("milk"))) == :refused(:already_received)
   expect machine.verdict(request(1, 2, :append("milk"))) == :replayed(:added(1))
   expect machine.items.size == 3
@@ -195,7 +195,7 @@ test "a false receipt neither strands a held request nor leaves its reply unfree
   var machine = with_ordered_session()
   _ = machine.outcome(request(1, 2, :append("eggs")))
   _ = machine.outcome(request(1, 1, :append("milk"), received: [2]))
-  expect machine.items == ["milk", "eggs"] and machine.sessions[1].replies.keys() == [1]
+  expect machine.items == ["milk", "eggs"] and machine.sessions.live[1].replies.keys() == [1]
 }
 
 test "an expiry drops the held requests, even at the entry that they were waiting for" {
@@ -224,7 +224,7 @@ test "a close removes its session, whose requests are then refused, whether or n
   var machine = with_one_session()
   _ = machine.verdict(request(1, 1, :append("milk")))
   expect machine.apply(at(10s - 1us), :close(1)) == Applied { expired: [], outcome: :closed(1) }
-  expect machine.sessions.is_empty()
+  expect machine.sessions.live.is_empty()
   expect machine.verdict(request(1, each(1, 2), :append("milk"))) == :refused(:expired)
   expect machine.apply(at(1h), :tick).expired.is_empty() and machine.items == ["milk"]
 }

@@ -169,27 +169,27 @@ test "a restarted node rebuilds its list and its sessions from the log" {
   bench.submit(0, add("milk"))
   bench.catch_up(0, [0, 1, 2])
   bench.nodes[2].restart()
-  expect bench.nodes[2].machine.sessions.is_empty()
+  expect bench.nodes[2].machine.sessions.live.is_empty()
   bench.catch_up(0, [0, 1, 2])
   expect bench.nodes[2].machine.items == ["milk"]
-  expect bench.nodes[2].machine.sessions == bench.nodes[0].machine.sessions
+  expect bench.nodes[2].machine.sessions.live == bench.nodes[0].machine.sessions.live
 }
 
 test "a leader logs one tick when a session is idle, and none before" {
   var bench = Bench.with_session()
   bench.clock = bench.nodes[0].log[1].stamp + 9999ms
   bench.catch_up(0, [0, 1, 2])
-  expect bench.nodes.all(node => node.log.size == 2 and node.machine.sessions.has(2))
+  expect bench.nodes.all(node => node.log.size == 2 and node.machine.sessions.live.has(2))
   bench.clock += 1ms
   bench.catch_up(0, [0, 1, 2])
-  expect bench.nodes.all(node => node.log.size == 3 and node.machine.sessions.is_empty())
+  expect bench.nodes.all(node => node.log.size == 3 and node.machine.sessions.live.is_empty())
 }
 
 test "a leader that's cut off expires nothing, whatever its clock says" {
   var bench = Bench.with_session()
   bench.clock += 1h
   bench.catch_up(0, [0])
-  expect bench.nodes[0].log.size == 3 and bench.nodes[0].machine.sessions.has(2)
+  expect bench.nodes[0].log.size == 3 and bench.nodes[0].machine.sessions.live.has(2)
 }
 
 test "sessions still expire on time after a leader whose clock was years ahead" {
@@ -205,12 +205,12 @@ test "sessions still expire on time after a leader whose clock was years ahead" 
     bench.exchange([0, 1, 2])
   }
 
-  expect bench.nodes.all(node => node.log.size == 4 and node.machine.sessions.keys() == [3])
+  expect bench.nodes.all(node => node.log.size == 4 and node.machine.sessions.live.keys() == [3])
   bench.clock += 1ms
   bench.tick(1, 1ms)
   expect bench.nodes[1].log.size == 5
   bench.catch_up(1, [0, 1, 2])
-  expect bench.nodes.all(node => node.machine.sessions.is_empty())
+  expect bench.nodes.all(node => node.machine.sessions.live.is_empty())
 }
 
 // This is figure 8 of the Raft paper. Node 2 could still be elected, and replace the entry.
@@ -266,7 +266,9 @@ test "a close is answered by its leader alone, and outlasts a crash of every nod
   bench.catch_up(1, [0, 1, 2])
   expect bench.replies[1..]
     == [:done(:decided(first_request, :refused(:expired))), :done(:already_gone(2))]
-  expect bench.nodes.all(node => node.machine.position == 5 and node.machine.sessions.is_empty())
+  expect bench.nodes.all(
+    node => node.machine.position == 5 and node.machine.sessions.live.is_empty()
+  )
 }
 
 test "of one client's opens that commit together, each makes a session, and the last is answered" {
@@ -285,7 +287,7 @@ test "of one client's opens that commit together, each makes a session, and the 
   }
 
   bench.catch_up(0, [0, 1, 2])
-  expect bench.nodes.all(node => node.machine.sessions.keys().sorted() == [3, 4, 6])
+  expect bench.nodes.all(node => node.machine.sessions.live.keys().sorted() == [3, 4, 6])
   expect bench.replies == [
     :done(:opened(4, 0)),
     :done(:decided(first_request, :executed(:added(0)))),

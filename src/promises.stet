@@ -60,7 +60,7 @@ pub fn an_ending_is_final(
   if not ending.expired.has(id.session) and ending.outcome != :closed(id.session) { return true }
   if answer_to(id, ending) is not none { return false }
   for (time, command) in between {
-    invariant id.session <= machine.position and not machine.sessions.has(id.session)
+    invariant id.session <= machine.position and not machine.sessions.live.has(id.session)
 
     if answer_to(id, machine.apply(time, command)) is not none { return false }
   }
@@ -69,7 +69,7 @@ pub fn an_ending_is_final(
   outcome = machine.apply(stamp, :request(id, change, receipt)).outcome
   outcome == :decided(id, :refused(:expired))
     and machine.items == before
-    and not machine.sessions.has(id.session)
+    and not machine.sessions.live.has(id.session)
 }
 
 // To the list and to every other session, a close is just the passing of time.
@@ -85,7 +85,8 @@ pub fn a_close_touches_nothing_else(
   _ = idle.apply(stamp, :tick)
   _ = machine.apply(stamp, :close(closed))
   machine.items == idle.items
-    and machine.sessions.get(other) == if other == closed { none } else { idle.sessions.get(other) }
+    and machine.sessions.live.get(other)
+      == if other == closed { none } else { idle.sessions.live.get(other) }
 }
 
 // The requests of an ordered session run by number from its first, with none skipped or repeated,
@@ -105,7 +106,7 @@ pub fn an_ordered_session_keeps_its_order(
   var due = first
   for (time, command) in later {
     invariant session <= machine.position
-    invariant if machine.sessions.has(session) { machine.order_of(session)?.next == due }
+    invariant if machine.sessions.live.has(session) { machine.order_of(session)?.next == due }
 
     applied = machine.apply(time, command)
     if applied.outcome is :decided(id, :executed(_)) and id.session == session {

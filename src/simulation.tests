@@ -168,7 +168,7 @@ fn expect_model_agrees(take script: Script, is_ordered: [Bool; 3]) {
   }
 
   for node in finished.cluster.nodes() {
-    expect node.machine.items == model.items and node.machine.sessions.keys().sorted() == live
+    expect node.machine.items == model.items and node.machine.sessions.live.keys().sorted() == live
   }
 }
 
@@ -250,7 +250,7 @@ test "once the clients go quiet, every replica ends with an empty table" (
 ) {
   var script = Chaos { seed, ordered }.script()
   script.steps += [:settle, :wait(2500ms)]
-  expect run_quietly(script).cluster.nodes().all(node => node.machine.sessions.is_empty())
+  expect run_quietly(script).cluster.nodes().all(node => node.machine.sessions.live.is_empty())
 }
 
 // The tests above would show little if the made-up runs never reached the hard cases.
@@ -334,7 +334,7 @@ test "an idle session lasts no longer than its timeout, whoever leads and howeve
   }
 
   finished = run_quietly(one_client(nodes, seed, steps))
-  expect finished.cluster.nodes().all(node => node.machine.sessions.is_empty())
+  expect finished.cluster.nodes().all(node => node.machine.sessions.live.is_empty())
 }
 
 type TimeoutMs = Int where 200 <= it <= 2000
@@ -469,8 +469,8 @@ test "whatever the faults, a close costs no edit, and ends just the session of t
   expect Set.of(finished.audit.endings.keys()) == closed
   for node in finished.cluster.nodes() {
     expect node.machine.items.size == 40
-    expect closed.all(session => not node.machine.sessions.has(session))
-    expect current.all((_, session) => node.machine.sessions.has(session))
+    expect closed.all(session => not node.machine.sessions.live.has(session))
+    expect current.all((_, session) => node.machine.sessions.live.has(session))
   }
 }
 

@@ -69,7 +69,7 @@ fn session_state(audit: Audit, state: Machine, id: SessionId) -> Text {
     return "{ending.fate.name} at {ending.position} on {replicas}"
   }
 
-  "live, with {state.sessions[id].replies.size.with_noun("saved reply", "saved replies")}"
+  "live, with {state.sessions.live[id].replies.size.with_noun("saved reply", "saved replies")}"
 }
 
 fn totals(audit: Audit, state: Machine) -> Text {
