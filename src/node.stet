@@ -392,8 +392,6 @@ fn held_by_majority(held: [Size], cluster_size: Size) -> Size {
   best
 }
 
-// Only the leader that took a command replies to it, and to the held requests that it releases. If
-// that leader is gone by then, they still run, and their client has to retry to get the answers.
 fn Node.apply_up_to(edit self, position: Size, edit effects: List<Effect>) {
   require position <= @log.size
   claim identical(@view(), (old self).view().applied_to(max(old @machine.position, position)))
@@ -402,8 +400,6 @@ fn Node.apply_up_to(edit self, position: Size, edit effects: List<Effect>) {
     raft.tells_of(@log, @machine.position, effects[at])
   }
 
-  // A client takes the first session that it's told of, and after an outage its earlier ones may
-  // have expired. So of the opens that commit together, only each client's last is answered.
   last_opens = @last_opens(position)
   for at in @machine.position..position {
     invariant @machine.position == at
@@ -414,14 +410,35 @@ fn Node.apply_up_to(edit self, position: Size, edit effects: List<Effect>) {
     entry = @log[at]
     applied = @machine.apply(entry.stamp, entry.command)
     effects.push(:applied(at + 1, entry, applied))
-    if @is_leader() and entry.term == @term and entry.client is some(client) {
-      if entry.command is :open(_, _, _) and last_opens[client] != at { continue }
+    if @client_to_answer(at, applied.outcome, last_opens) is some(client) {
       prove every outcome: Outcome {
         if raft.gives(applied, outcome) { raft.answers(@log[..at + 1], client, outcome) }
       }
 
       send_replies(client, applied, edit effects)
     }
+  }
+}
+
+// Who gets a reply, now that the entry at this index has had this outcome.
+fn Node.client_to_answer(
+  self,
+  at: Size,
+  outcome: Outcome,
+  last_opens: Map<ClientId, Int>,
+) -> ClientId? {
+  entry = @log[at]
+
+  // Only the leader that took a command replies to it, and to the held requests that it releases.
+  // If that leader is gone by then, they still run, and their client has to retry for the answers.
+  if not (@is_leader() and entry.term == @term) { return none }
+  client = try entry.client
+  match outcome {
+    :held(_, _) => none  // The entry that releases it will answer it.
+    // A client takes the first session that it's told of, and after an outage its earlier ones may
+    // have expired. So of the opens that commit together, only each client's last is answered.
+    :opened(_, _) if last_opens[client] != at => none
+    else => client
   }
 }
 
@@ -435,13 +452,14 @@ fn Node.last_opens(self, position: Size) -> Map<ClientId, Int> {
   last
 }
 
+// Tells the client of an entry's outcome, and of each request that the entry released.
 fn send_replies(client: ClientId, applied: Applied, edit effects: List<Effect>) {
+  proved require applied.outcome is not :held(_, _)
   claim (old effects).is_prefix_of(effects)
   claim every at in old effects.size..effects.size {
     effects[at] is :reply(to, :done(outcome)) and to == client and raft.gives(applied, outcome)
   }
 
-  if applied.outcome is :held(_, _) { return }
   effects.push(:reply(client, :done(applied.outcome)))
   for run in applied.released {
     effects.push(:reply(client, :done(:decided(run.id, :executed(run.answer)))))
