@@ -1,6 +1,5 @@
 import cli
 import io
-import printf
 import system
 import ./audit { Rule }
 import ./chaos { Chaos }
@@ -55,7 +54,7 @@ fn simulate_and_print(plan: Script, is_quiet: Bool, add: fn([u8]) fails io.Error
   finished = simulation.run(plan, (now, event, audit) => {
     if is_quiet { return }
     for line in trace.lines(event, audit, plan.client_names) {
-      add("{words.seconds(now).pad_start(7)}  {printf.replace_control_chars(line)}\n")
+      add("{words.seconds(now).pad_start(7)}  {words.safe_text(line)}\n")
     }
   })
 

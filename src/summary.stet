@@ -1,5 +1,4 @@
 // What became of each request, each session and the list, once a run has settled.
-import printf
 import unicode
 import ./audit { Audit, Record }
 import ./commands { SessionId }
@@ -84,7 +83,7 @@ fn totals(audit: Audit, state: Machine) -> Text {
   copies =
     audit.log.count(((entry, _)) => entry.command is :request(_, _, _)).with_noun("copy", "copies")
   """
-    The list on every replica: [{printf.replace_control_chars(state.items.join(", "))}]
+    The list on every replica: [{words.safe_text(state.items.join(", "))}]
     {requested}, {copies} in the log: {counts}.
     {held_totals(audit)}Every rule held.
 
@@ -106,11 +105,7 @@ fn lined_up(take rows: List<List<Text>>) -> Text {
   var widths = List.filled(rows[0].size, 0)
   for edit row in rows {
     for column, edit cell in row {
-      // A table of one cell is that cell, made safe to print.
-      if cell.chars.any(c => c.is_unsafe_to_print()) {
-        cell = unicode.format_table([[cell]], []).trim_suffix("\n")
-      }
-
+      if cell.chars.any(c => c.is_unsafe_to_print()) { cell = words.safe_cell(cell) }
       width = unicode.display_width(cell)
       if width <= max_column_width { widths[column] = max(widths[column], width) }
     }

@@ -1,9 +1,19 @@
 // How the trace and the summary word things.
+import printf
 import ./cluster { Step }
 import ./commands { Verdict }
 import ./edits { Answer, Edit }
 import ./network { Party }
 import ./node { ClientId, NodeId }
+
+// Makes a script's text safe to print. Each control character or direction mark becomes U+FFFD.
+pub fn safe_text(text: Str) -> Text { printf.replace_control_chars(text) }
+
+// A table's cell differs from all other text in one way. It leaves out the three invisible marks
+// that are common in Hebrew and Arabic numbers and dates, so that they take up no column.
+pub fn safe_cell(text: Str) -> Text {
+  safe_text(text.replace("\u{200e}", "").replace("\u{200f}", "").replace("\u{61c}", ""))
+}
 
 pub fn node(id: NodeId) -> Text { "n{id + 1}" }
 

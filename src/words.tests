@@ -28,3 +28,13 @@ test seconds {
   7ms     => "0.007"
   12340ms => "12.340"
 }
+
+test "only a cell leaves out the invisible direction marks" {
+  mark = each("\u{200e}", "\u{200f}", "\u{61c}")
+  expect safe_text("a{mark}b") == "a\u{fffd}b" and safe_cell("a{mark}b") == "ab"
+}
+
+test "a control character or a direction override is replaced everywhere" {
+  unsafe = each("\u{7}", "\u{1b}", "\u{85}", "\u{2028}", "\u{202e}", "\u{2066}")
+  expect safe_text("a{unsafe}b") == "a\u{fffd}b" and safe_cell("a{unsafe}b") == "a\u{fffd}b"
+}
