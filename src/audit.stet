@@ -34,12 +34,13 @@ pub table Rule    | text: Str {
 pub data Record {
   client: ClientId,
   change: Edit,
-  held_at: List<Size> = [],  // The position of each copy that was held.
-  dropped_at: Size? = none,
-  // One for each other copy in the log, and one for its release, with their positions.
-  verdicts: List<(Size, Verdict)> = [],
+  // A stage for each copy in the log, and for its release or its drop, with their positions.
+  history: List<(Size, Stage)> = [],
+  answer: Answer? = none,  // The one that it got when it ran.
   received: Verdict? = none,
 }
+
+pub type Stage = held | dropped | decided(Verdict)
 
 pub type Fate = expired | closed
 
@@ -100,7 +101,7 @@ pub fn Audit.observe(edit self, event: Event) {
     :received(client, id, verdict) => {
       edit record = @requests.get(id) else fail Rule.own_reply
       check(record.client == client, :own_reply)
-      check(record.verdicts.any(((_, logged)) => logged == verdict), :committed_reply)
+      check(record.count(:decided(verdict)) > 0, :committed_reply)
       record.received = verdict
     }
   }
@@ -117,14 +118,8 @@ pub fn Audit.check_settled(self, nodes: [Node]) {
   }
 }
 
-// The answer that the request got when it ran, if it did.
-pub fn Record.answer(self) -> Answer? {
-  for (_, verdict) in @verdicts {
-    if verdict is :executed(answer) { return answer }
-  }
-
-  none
-}
+// How many times the request was at this stage.
+pub fn Record.count(self, stage: Stage) -> Int { @history.count(((_, each)) => each == stage) }
 
 // A client's nth edit has to be its request number n, in the same session each time. Under a second
 // id it could run twice, and no replica could tell.
@@ -180,13 +175,16 @@ fn Audit.add_verdict(edit self, id: RequestId, verdict: Verdict) {
   has_ended = @endings.has(id.session)
   if has_ended { check(verdict == :refused(:expired), :stays_ended) }
   match verdict {
-    :executed(_) => check(record.answer() is none, :at_most_once)
-    :replayed(answer) => check(record.answer() == answer, :same_answer)
+    :executed(answer) => {
+      check(record.answer is none, :at_most_once)
+      record.answer = answer
+    }
+    :replayed(answer) => check(record.answer == answer, :same_answer)
     :refused(:expired) => check(has_ended, :fair_refusal)
     :refused(:already_received) => check(record.received is not none, :fair_refusal)
   }
 
-  record.verdicts.push((@log.size, verdict))
+  record.history.push((@log.size, :decided(verdict)))
   client = record.client
   if verdict is :executed(_) and @ordered.has(client) {
     check(not @is_early(id) and id.number > (@last_run.get(client) else 0), :in_order)
@@ -199,7 +197,7 @@ fn Audit.add_held(edit self, id: RequestId, waiting_for: Int) {
   check(@ordered.has(@requests[id].client) and @is_early(id), :fair_holding)
   awaited = RequestId { ..id, number: waiting_for }
   check(@is_yet_to_run(awaited) and not @is_early(awaited), :fair_holding)
-  @requests[id].held_at.push(@log.size)
+  @requests[id].history.push((@log.size, :held))
   @held.add(id)
 }
 
@@ -209,7 +207,7 @@ fn Audit.is_early(self, id: RequestId) -> Bool {
 }
 
 fn Audit.is_yet_to_run(self, id: RequestId) -> Bool {
-  @requests.get(id) is some(record) and record.answer() is none
+  @requests.get(id) is some(record) and record.answer is none
 }
 
 // A leader makes up nothing but ticks. The search begins with the latest command, since an entry
@@ -241,7 +239,7 @@ fn Audit.check_expiries(edit self, stamp: Moment, expired: [SessionId]) {
 fn Audit.check_drops(edit self, expired: [SessionId], dropped: [RequestId]) {
   for id in dropped {
     check(expired.has(id.session) and @held.swap_remove(id), :true_drop)
-    @requests[id].dropped_at = @log.size
+    @requests[id].history.push((@log.size, :dropped))
   }
 
   for session in expired { check(@held.all(id => id.session != session), :true_drop) }

@@ -241,7 +241,7 @@ test "with a long timeout, every request runs, and a session keeps at most a win
     }
   })
 
-  expect finished.audit.requests.count((_, record) => record.answer() is not none) == 40
+  expect finished.audit.requests.count((_, record) => record.answer is not none) == 40
 }
 
 test "once the clients go quiet, every replica ends with an empty table" (
@@ -259,12 +259,12 @@ test "made-up runs have replays across leaders, and both kinds of refused retry"
   for seed in 1..=10 {
     audit = run_quietly(Chaos { seed }.script()).audit
     for _, record in audit.requests {
-      (ran_at, :executed(_)) = record.verdicts[0] else continue
-      for (position, verdict) in record.verdicts[1..] {
+      (ran_at, :decided(:executed(_))) = record.history[0] else continue
+      for (position, stage) in record.history[1..] {
         is_new_term = audit.log[position - 1].0.term > audit.log[ran_at - 1].0.term
-        if verdict is :replayed(_) and is_new_term { across_leaders += 1 }
-        if verdict is :refused(:expired) { expired_after_running += 1 }
-        if verdict is :refused(:already_received) { late_copies += 1 }
+        if stage is :decided(:replayed(_)) and is_new_term { across_leaders += 1 }
+        if stage is :decided(:refused(:expired)) { expired_after_running += 1 }
+        if stage is :decided(:refused(:already_received)) { late_copies += 1 }
       }
     }
   }
@@ -277,10 +277,11 @@ test "made-up ordered runs have releases across leaders, repeated holds and drop
   for seed in 1..=10 {
     audit = run_quietly(Chaos { seed, ordered: true }.script()).audit
     for _, record in audit.requests {
-      held_at = record.held_at.first() else continue
-      if record.held_at.size > 1 { held_again += 1 }
-      if record.dropped_at is not none { dropped += 1 }
-      (ran_at, :executed(_)) = record.verdicts[0] else continue
+      (held_at, :held) = record.history[0] else continue
+      holds = record.count(:held)
+      if holds > 1 { held_again += 1 }
+      dropped += record.count(:dropped)
+      (ran_at, :decided(:executed(_))) = record.history[holds] else continue
       if audit.log[ran_at - 1].0.term > audit.log[held_at - 1].0.term { across_leaders += 1 }
     }
   }
@@ -432,7 +433,7 @@ test "twenty mixed edits from an ordered client give the intended list" (seed: I
   finished = run_quietly(script)
   changes = steps.filter_map(step => if step is :enqueue(_, change) { change } else { none })
   expect finished.cluster.nodes()[0].machine.items == intended_list(changes)
-  expect finished.audit.requests.all((_, record) => record.held_at.size <= 1)
+  expect finished.audit.requests.all((_, record) => record.count(:held) <= 1)
 }
 
 // This goes by the script alone. The timeout is too long for any session to expire.

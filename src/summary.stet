@@ -1,6 +1,6 @@
 // What became of each request, each session and the list, once a run has settled.
 import unicode
-import ./audit { Audit, Record }
+import ./audit { Audit, Record, Stage }
 import ./commands { SessionId }
 import ./machine { Machine }
 import ./words
@@ -29,26 +29,27 @@ fn requests(audit: Audit, names: [Text]) -> Text {
   lined_up(rows)
 }
 
-// Such as "held at 5 6, executed at 8, replayed at 9". No copy is held once another has had a
-// verdict.
+// Such as "held at 5 6, executed at 8, replayed at 9".
 fn history(record: Record) -> Text {
   var text = "", previous = ""
-  if not record.held_at.is_empty() {
-    text.add("held at {record.held_at.map(at => "{at}").join(" ")}")
-  }
-
-  if record.dropped_at is some(position) { text.add(", dropped at {position}") }
-  for (position, verdict) in record.verdicts {
-    kind = words.verdict_kind(verdict)
-    if kind != previous {
-      text.add("{if text.is_empty() { "" } else { ", " }}{kind} at")
+  for (position, stage) in record.history {
+    word = stage_word(stage)
+    if word != previous {
+      if not text.is_empty() { text.add(", ") }
+      text.add("{word} at")
+      previous = word
     }
 
     text.add(" {position}")
-    previous = kind
   }
 
   text
+}
+
+table stage_word(stage: Stage) -> Str {
+  :held             => "held"
+  :dropped          => "dropped"
+  :decided(verdict) => words.verdict_kind(verdict)
 }
 
 fn sessions(audit: Audit, state: Machine, names: [Text]) -> Text {
@@ -72,30 +73,40 @@ fn session_state(audit: Audit, state: Machine, id: SessionId) -> Text {
 }
 
 fn totals(audit: Audit, state: Machine) -> Text {
-  verdicts =
-    audit.requests.values().flat_map(record => record.verdicts.map(((_, verdict)) => verdict))
-  counts = ["executed", "replayed", "refused"]
-    .map(
-      kind => "{verdicts.count(verdict => words.verdict_kind(verdict) == kind).with_commas()} {kind}"
-    )
-    .join(", ")
   requested = audit.requests.size.with_noun("request", "requests")
   copies =
     audit.log.count(((entry, _)) => entry.command is :request(_, _, _)).with_noun("copy", "copies")
   """
     The list on every replica: [{words.safe_text(state.items.join(", "))}]
-    {requested}, {copies} in the log: {counts}.
+    {requested}, {copies} in the log: {verdict_totals(audit)}.
     {held_totals(audit)}Every rule held.
 
     """
 }
 
+fn verdict_totals(audit: Audit) -> Text {
+  var executed = 0, replayed = 0, refused = 0
+  for _, record in audit.requests {
+    for (_, stage) in record.history {
+      match stage {
+        :decided(:executed(_)) => executed += 1
+        :decided(:replayed(_)) => replayed += 1
+        :decided(:refused(_)) => refused += 1
+        :held | :dropped => {}
+      }
+    }
+  }
+
+  "{executed.with_commas()} executed, {replayed.with_commas()} replayed, "
+    + "{refused.with_commas()} refused"
+}
+
 // A whole line, or nothing if no client is ordered.
 fn held_totals(audit: Audit) -> Text {
   if audit.ordered.is_empty() { return "" }
-  held = audit.requests.values().filter(record => not record.held_at.is_empty())
-  executed = held.count(record => record.answer() is not none).with_commas()
-  dropped = held.count(record => record.dropped_at is not none).with_commas()
+  held = audit.requests.values().filter(record => record.count(:held) > 0)
+  executed = held.count(record => record.answer is not none).with_commas()
+  dropped = held.count(record => record.count(:dropped) > 0).with_commas()
   "{held.size.with_noun("request", "requests")} held: {executed} executed, {dropped} dropped.\n"
 }
 
