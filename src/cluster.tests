@@ -1,20 +1,39 @@
 const ann: network.Party = :client(0)
 
-// Runs the steps on a cluster that node 0 leads, where the one client has already added "milk".
-// Returns the later verdicts that the client received, and the list that every replica ends with.
-fn run(steps: [Step]) -> (List<Verdict>, List<Text>) {
-  var cluster = Cluster(Setup { clients: 1, seed: each(1..=5) }), verdicts = List<Verdict>()
-  start: List<Step> = [:elect(0), :enqueue(0, :append("milk")), :settle]
-  for step in start {
-    cluster.play(step, (_, _) => {})
-  }
+// Elects node 0, and has the first client add "milk".
+const start_with_milk: List<Step> = [:elect(0), :enqueue(0, :append("milk")), :settle]
 
-  for step in steps + [:settle] {
-    cluster.play(step, (_, event) => {
+// Returns the verdicts that the clients receive during these steps.
+fn Cluster.verdicts_during(edit self, steps: [Step]) -> List<Verdict> {
+  var verdicts = List<Verdict>()
+  for step in steps {
+    @play(step, (_, event) => {
       if event is :received(_, _, verdict) { verdicts.push(verdict) }
     })
   }
 
+  verdicts
+}
+
+fn Cluster.play_all(edit self, steps: [Step]) { _ = @verdicts_during(steps) }
+
+// A way for some of the nodes to be out.
+pub type Outage = partition | isolation | crash
+
+pub fn Outage.steps(self, ids: [NodeId]) -> List<Step> {
+  match self {
+    :partition => [:fault(:partition(ids))]
+    :isolation => ids.map(id => Step.fault(:isolate(:node(id))))
+    :crash => ids.map(id => Step.crash(id))
+  }
+}
+
+// Runs the steps on a cluster that node 0 leads, where the one client has already added "milk".
+// Returns the later verdicts that the client received, and the list that every replica ends with.
+fn run(steps: [Step]) -> (List<Verdict>, List<Text>) {
+  var cluster = Cluster(Setup { clients: 1, seed: each(1..=5) })
+  cluster.play_all(start_with_milk)
+  verdicts = cluster.verdicts_during(steps + [:settle])
   items = cluster.nodes()[0].machine.items
   expect cluster.nodes().all(node => node.machine.items == items)
   (verdicts, items)
@@ -63,12 +82,6 @@ test "a cluster that can never have a leader is called stuck after a minute" {
   var cluster = Cluster(Setup { clients: 0 })
   cluster.replicas = Replicas(0, 1)
   expect cluster.play(:settle, (_, _) => {}) fails Stuck { at: 60s }
-}
-
-fn Cluster.play_all(edit self, steps: [Step]) {
-  for step in steps {
-    @play(step, (_, _) => {})
-  }
 }
 
 // Leaves node 0 down, with entries from this many terms that no other node has. A leader then needs
@@ -140,28 +153,14 @@ test "endless elections are stuck, though each leader begins to catch a replica 
 }
 
 test "a client gets past a deposed leader whose follower still points to it" {
-  var cluster = Cluster(Setup { nodes: 5, clients: 1 }), verdicts = List<Verdict>()
-  steps: List<Step> = [
-    :elect(0),
-    :enqueue(0, :append("milk")),
-    :settle,
-    :fault(:partition([0, 1])),
-    :enqueue(0, :append("tea")),
-    :wait(3s),
-    :settle,
-  ]
-  for step in steps {
-    cluster.play(step, (_, event) => {
-      if event is :received(_, _, verdict) { verdicts.push(verdict) }
-    })
-  }
-
-  expect verdicts == [:executed(:added(0)), :executed(:added(1))]
+  var cluster = Cluster(Setup { nodes: 5, clients: 1 })
+  steps: List<Step> = [:fault(:partition([0, 1])), :enqueue(0, :append("tea")), :wait(3s), :settle]
+  expect cluster.verdicts_during(start_with_milk + steps)
+    == [:executed(:added(0)), :executed(:added(1))]
 }
 
 type ClusterSize = Int where 3 <= it <= 9
 type SmallWindow = Window where it <= 4
-type Outage = partition | isolation | crash
 
 // The faults are never ended, so the client has to find the majority by itself.
 test "while a majority is in touch, every edit runs, whichever nodes are out" (
@@ -174,20 +173,11 @@ test "while a majority is in touch, every edit runs, whichever nodes are out" (
   var rng = random.new(seed), ids = List.filled_by(nodes, id => NodeId(id))
   rng.shuffle(edit ids)
   minority = ids[..rng.between(1, (nodes - 1) / 2)]
-  faults: List<Step> = match outage {
-    :partition => [:fault(:partition(minority))]
-    :isolation => minority.map(id => Step.fault(:isolate(:node(id))))
-    :crash => minority.map(id => Step.crash(id))
-  }
-
   ordered = if is_ordered { Set.of([ClientId(0)]) } else { Set<ClientId>() }
   var cluster = Cluster(Setup { nodes, clients: 1, window, session_timeout: 1h, seed, ordered })
   start: List<Step> = [:elect(minority[0]), :enqueue(0, :append("milk")), :settle]
   work = List.filled(6, Step.enqueue(0, :append("tea")))
-  for step in start + faults + work + [:wait(10s)] {
-    cluster.play(step, (_, _) => {})
-  }
-
+  cluster.play_all(start + outage.steps(minority) + work + [:wait(10s)])
   expect cluster.unfinished() == 0
   expect cluster.nodes().count(node => node.machine.items.size == 7) == nodes - minority.size
 }
@@ -228,11 +218,7 @@ test "settling waits for a close, whatever became of its first try" {
     Step.fault(:deafen(ann)),
   )
   var cluster = Cluster(Setup { clients: 1, session_timeout: 1h, seed: each(1..=5) })
-  start: List<Step> = [:elect(0), :enqueue(0, :append("milk")), :settle]
-  for step in start + [trouble, :close(0), :wait(20ms), :settle] {
-    cluster.play(step, (_, _) => {})
-  }
-
+  cluster.play_all(start_with_milk + [trouble, :close(0), :wait(20ms), :settle])
   expect cluster.nodes().all(node => node.machine.sessions.live.is_empty())
 }
 

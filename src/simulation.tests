@@ -1,15 +1,22 @@
 // Whole runs with faults. The audit watches each one, and these tests then judge it in other ways.
 import random
 import ./chaos { Chaos }
+import ./cluster { Outage, Setup }
 import ./commands { Command, Outcome, RequestId, Run, SessionId, Verdict }
 import ./edits { Answer, Edit }
 import ./network { Percent }
+import ./node { NodeId }
 
 type Few = Int where 1 <= it <= 5
 type Noise = Percent where it <= 40
 
 fn run_quietly(script: Script) -> Finished {
   run(script, (_, _, _) => {})
+}
+
+fn script_of(take setup: Setup, take steps: List<Step>) -> Script {
+  client_names = List.filled_by(setup.clients, id => "c{id + 1}")
+  Script { setup, client_names, steps }
 }
 
 // The spec's rules, with nothing ever freed or removed: each question is answered from the whole
@@ -289,10 +296,6 @@ test "made-up ordered runs have releases across leaders, repeated holds and drop
   expect across_leaders >= 5 and held_again >= 5 and dropped >= 5
 }
 
-fn one_client(nodes: Few, seed: Int, take steps: List<Step>) -> Script {
-  Script { setup: cluster.Setup { nodes, clients: 1, seed }, client_names: ["ann"], steps }
-}
-
 // The model takes the log's timestamps as given. These two tests hold them to the time that passed.
 test "the log's time is never ahead of the fastest that any clock has been" (
   seed: Int,
@@ -312,7 +315,7 @@ test "the log's time is never ahead of the fastest that any clock has been" (
   }
 
   var errors = List.filled(nodes, 0s), fastest = 0s
-  _ = run(one_client(nodes, seed, steps), (now, event, _) => {
+  _ = run(script_of(Setup { nodes, clients: 1, seed }, steps), (now, event, _) => {
     if event is :step(:shift_clock(id, shift)) {
       errors[id] += shift
       fastest = max(fastest, errors[id])
@@ -334,7 +337,7 @@ test "an idle session lasts no longer than its timeout, whoever leads and howeve
     steps += [:shift_clock(id, -1s * rng.below(10)), :elect(id), :settle, :wait(500ms)]
   }
 
-  finished = run_quietly(one_client(nodes, seed, steps))
+  finished = run_quietly(script_of(Setup { nodes, clients: 1, seed }, steps))
   expect finished.cluster.nodes().all(node => node.machine.sessions.live.is_empty())
 }
 
@@ -357,13 +360,12 @@ test "with only edits, closes and waits, every edit runs, however long the pause
     if pause_ms > 0 { steps.push(:wait(1ms * pause_ms)) }
   }
 
-  var setup = cluster.Setup { nodes, clients, window, session_timeout: 1ms * timeout_ms, seed }
+  var setup = Setup { nodes, clients, window, session_timeout: 1ms * timeout_ms, seed }
   for client in 0..clients {
     if is_ordered[client] { setup.ordered.add(client) }
   }
 
-  client_names = List.filled_by(clients, id => "c{id}")
-  script = Script { setup, client_names, steps }
+  script = script_of(setup, steps)
   for finished in [run_quietly(script), run_quietly(with_closes(script))] {
     expect finished.audit.requests.all((_, record) => record.received is some(:executed(_)))
     expect finished.cluster.nodes()[0].machine.items.size == 20
@@ -428,7 +430,7 @@ fn intended_list(changes: [Edit]) -> List<Text> {
 test "twenty mixed edits from an ordered client give the intended list" (seed: Int) {
   steps =
     Chaos { seed, clients: 1, requests: 20 }.script().steps.filter(step => step is :enqueue(_, _))
-  var script = one_client(3, seed, steps)
+  var script = script_of(Setup { clients: 1, seed }, steps)
   script.setup.ordered.add(0)
   finished = run_quietly(script)
   changes = steps.filter_map(step => if step is :enqueue(_, change) { change } else { none })
@@ -494,13 +496,15 @@ test "made-up runs with closes have repeated ones, ones that come too late, and 
 }
 
 type OutageMs = Int where 1 <= it <= 10_000
-type Outage = crash | isolation
+
+// The nodes beyond a partition could be a majority themselves, and then the work wouldn't wait.
+type TotalOutage = Outage where it is not :partition
 
 // The clients stay in touch with n1 throughout, and have no session until a majority is back.
 test "an edit that waits out an outage runs, however long that lasts" (
   seed: Int,
   clients: Few,
-  outage: Outage,
+  outage: TotalOutage,
   outage_ms: OutageMs,
   had_sessions: Bool,
 ) {
@@ -508,17 +512,9 @@ test "an edit that waits out an outage runs, however long that lasts" (
   appends = List.filled_by(clients, id => Step.enqueue(id, :append("tea")))
   if had_sessions { steps += appends + [:settle, :wait(3s)] }
   nodes = rng.between(2, 5)
-  for id in nodes / 2..nodes {
-    steps.push(if outage is :crash { :crash(id) } else { :fault(:isolate(:node(id))) })
-  }
-
+  steps += outage.steps(List.filled_by(nodes, id => NodeId(id))[nodes / 2..])
   for step in appends { steps += [step, :wait(1ms * rng.between(1, 300))] }
   steps.push(:wait(1ms * outage_ms))
-  finished = run_quietly(Script {
-    setup: cluster.Setup { nodes, clients, seed },
-    client_names: List.filled_by(clients, id => "c{id}"),
-    steps,
-  })
-
+  finished = run_quietly(script_of(Setup { nodes, clients, seed }, steps))
   expect finished.cluster.nodes()[0].machine.items.size == clients * (1 + Int(had_sessions))
 }
