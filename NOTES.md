@@ -32,8 +32,7 @@ These are the ones that neither SPEC.md nor README.md gives.
 - A retry is known by its session and number alone. If it carries another edit, that's ignored, even
   while the first copy is held.
 - An edit whose index is out of range counts as executed, and that answer is replayed like any other.
-- A client's quiet is measured in simulated time, and exactly half its timeout is enough for it to leave
-  its session. Its request numbers carry on in the next one.
+- A client's quiet is measured in simulated time. Its request numbers carry on in each new session.
 - A client never sends a refused edit again. It reports "session expired", which leaves the outcome
   unknown, and opens a new session for the edits that it hasn't sent yet.
 - Nobody is told of a dropped request until a retry of it is refused.
@@ -53,6 +52,3 @@ These are the ones that neither SPEC.md nor README.md gives.
   a session that ends once every edit has a verdict. The last two count only while that leader leads.
 - In the trace, an entry's line comes first, then the requests that it released, then any expiries, and
   then the session that it closed.
-- A script's clock shifts may add up to 10,000 years, which keeps timestamps in their range. Other
-  sizes and durations have no limits: an absurd `--clients`, `--nodes` or `--requests` runs out of
-  memory, and `delay ann 1y` takes about an hour.

@@ -1,28 +1,77 @@
 # Retries Across Leaders
 
-A client whose request times out can't tell whether it happened. This program simulates a cluster
-that makes retrying safe. Its nodes run list edits through a majority log (Raft), and keep a
-replicated table of sessions and saved replies. Each copy of a request that reaches the log is:
+A client whose request times out can't tell whether it happened. This program simulates a cluster that
+makes retrying safe, so that you can watch how it does so. Its nodes run edits to one list through a
+majority log (Raft), and keep a replicated table of sessions and saved replies. You give it a script of
+edits and faults, and it shows what became of each edit. An edit changes the list at most once, however
+often it's retried and whoever leads.
 
-- **executed,** if it's the first
-- **replayed,** with the original answer, if it has already run
-- **refused,** if its session has expired or closed, or its client has reported that it has the reply
-- **held,** if its client is ordered and an earlier request of its session hasn't run
+## The words that it uses
 
-## Running it
+- A client sends an **open** to get a **session**, which is the cluster's memory of its requests. A
+  session ends when its client closes it, or **expires** once it has been idle for its timeout. If an
+  open is repeated, each copy makes a session, and those that the client doesn't take are **spare**.
+- A **request** is one edit, sent in a session under a number of its own. `ann#2` is ann's second. A
+  client sends copies of it until it hears a verdict, and keeps up to a **window** of requests in flight.
+- A **verdict** is what the cluster decides about a copy that reaches the log. The first copy is
+  **executed**. A later one is **replayed**, which means that it gets the original answer and changes
+  nothing. But any copy is **refused** if its session has ended, or if a receipt has covered its request.
+- A **receipt** is a client's report of the replies that it has. It lets the cluster free them.
+- A client can ask to be **ordered**. A copy of its request is then **held**, with no verdict yet, if an
+  earlier request of its session hasn't run.
+
+## An example
+
+This script is examples/lost-reply.txt:
+
+    # The leader runs two requests and crashes, and ann never hears its replies.
+    # The next leader replays them from the session table.
+    clients ann
+
+    ann append milk
+    settle
+
+    deafen ann
+    ann append eggs
+    ann remove 0
+    wait 100ms
+    crash n1
+    heal
+    elect n2
+    wait 500ms
+
+Build the program, and play the script:
 
     stet build
     tmp/main play examples/lost-reply.txt
-    tmp/main random --seed 2 --nodes 5 --quiet
 
-`play` runs a script, and `random` makes one up from a seed (`random --help` lists its options). Both
-print a trace and then a summary, or with `--quiet`, just the summary. In this part of the first
-example, the leader crashes before ann hears its replies:
+It prints a trace, and then a summary:
 
+      0.000  > elect n1
+      0.000  > settle
+      0.010  n1 leads term 1
+      0.012  log 1 [0.010] tick
+      0.068  > ann append milk
+      0.068  > settle
+      0.069  ann sends open to n1
+      0.085  log 2 [0.078] ann opens session 2
+      0.094  ann sends #1 to n1
+      0.109  log 3 [0.097] ann#1 append milk: EXECUTED, added at 0
+      0.111  ann hears #1: added at 0
+      0.111  ann sends a receipt to n1
+      0.118  log 4 [0.114] receipt from ann; frees #1
+      0.173  > deafen ann
+      0.173  > ann append eggs
+      0.173  > ann remove 0
+      0.173  > wait 100ms
+      0.174  ann sends #2 to n1
+      0.174  ann sends #3 to n1
       0.182  log 5 [0.176] ann#3 remove 0: EXECUTED, removed milk
       0.188  log 6 [0.177] ann#2 append eggs: EXECUTED, added at 0
       0.273  > crash n1
-      ...
+      0.273  > heal
+      0.273  > elect n2
+      0.273  > wait 500ms
       0.279  n2 leads term 2
       0.295  log 7 [0.279] tick
       0.474  ann resends #2 to n2
@@ -33,24 +82,95 @@ example, the leader crashes before ann hears its replies:
       0.497  ann hears #2: added at 0
       0.497  ann sends a receipt to n2
       0.517  log 10 [0.505] receipt from ann; frees #2 #3
+      0.773  > settle
 
-Each line begins with the simulated time in seconds. `>` marks a step of the script, and `log 5
-[0.176]` is the entry at position 5, with its leader's timestamp. examples/expired.txt and
-examples/late-copy.txt show the two kinds of refusal.
+    request  edit         in the log                    client heard
+    ann#1    append milk  executed at 3                 added at 0
+    ann#2    append eggs  executed at 6, replayed at 9  added at 0
+    ann#3    remove 0     executed at 5, replayed at 8  removed milk
+
+    session  client  state
+    2        ann     live, with 0 saved replies
+
+    The list on every replica: [eggs]
+    3 requests, 5 copies in the log: 3 executed, 2 replayed, 0 refused.
+    Every rule held.
+
+Each line of the trace begins with the simulated time in seconds. `>` marks a step of the script, and
+`log 5 [0.176]` is the entry at position 5, with its leader's timestamp. A `tick` is an entry that only
+carries a timestamp. ann's remove ran at position 5, ahead of her append, and she never heard that it
+had. Her retry reached the next leader at position 8, which replayed the answer and left eggs on the
+list.
+
+examples/expired.txt and examples/late-copy.txt show the two kinds of refusal.
+
+## Running it
+
+    tmp/main play SCRIPT
+    tmp/main random --seed 2 --nodes 5 --quiet
+
+`play` runs a script, which it reads from standard input if SCRIPT is `-`. `random` makes one up from a
+seed, and `random --help` lists its options. With `--quiet`, either prints just the summary. The same
+script or seed always gives the same run.
 
 In the summary's two tables, a column is as wide as its widest cell of 60 columns or fewer. A wider cell
-is printed whole, and pushes only the rest of its own row to the right.
+is printed whole, and pushes only the rest of its own row to the right. A control character or a
+direction mark in a name or an item is shown as U+FFFD, except that the tables leave out the invisible
+marks U+200E, U+200F and U+061C.
 
 The exit code is 0 if every rule held, 1 if one was broken or the cluster got stuck, 2 for a bad
 script or option, 3 if output was lost, 102 if memory ran out, and 141 if its reader closed the pipe.
 
+## Scripts
+
+A script has its settings first, and then one step on each line. A word that begins with `#` starts a
+comment. The nodes are n1, n2 and so on. Every run begins by electing n1, and ends with `settle`.
+
+| Line | What it does |
+|-|-|
+| `clients ann bo` | Names the clients. |
+| `ordered ann bo` | Runs each of these clients' edits in the order given. They have to be named already. Repeats add up. |
+| `nodes 3`, `window 4`, `timeout 2s`, `seed 1` | Sets the rest, which have these defaults. A client keeps up to `window` requests in flight, and its session may be idle for less than `timeout`. |
+| `ann append milk`, `ann insert 0 eggs`, `ann remove 0` | Gives a client an edit to send. Indexes count from 0. |
+| `ann close` | Has a client end its session, once its earlier edits have their verdicts. |
+| `wait 100ms` | Lets time pass. No other step does, apart from `settle`. |
+| `elect n2` | The node stands for election now, if it's running. It loses if its log is behind. |
+| `crash n1`, `restart n1` | A node keeps its term, its vote and its log, and rebuilds the rest. |
+| `clock n2 +1h` | Moves a node's clock, forward or back. |
+| `isolate ann`, `deafen n1` | Cuts off a client or a node, or just what's sent to it. |
+| `delay ann 1s` | What it sends takes that much longer than usual. This replaces its earlier `delay`. |
+| `partition n1 n2` | Cuts these nodes off from the other nodes. Clients reach both sides. Partitions add up. |
+| `heal` | Ends every `isolate`, `deafen`, `delay` and `partition`. |
+| `loss 10`, `repeat 10` | That percentage of messages is lost, or arrives again up to 3 s later. |
+| `settle` | Ends all network faults, restarts what's down, and waits until every request has a verdict, every close is answered and every replica has caught up. |
+
+## When a first try can be refused
+
+A client is **quiet** from when it hears a verdict that leaves it no edit, waiting or in flight, until
+it's given another. After a quiet of half its timeout or more, it opens a new session for that edit. So
+if a script has only edits, closes and waits, and a timeout of 200 ms or more, every edit runs.
+
+But the cluster can't tell a first try from a retry, and still refuses one whose session has expired by
+the time that it reaches the log. That can happen in these ways:
+
+- A fault holds up the edit, or those ahead of it in the client's window.
+- The client's last verdict was slow to arrive, since its quiet counts only from when it heard that.
+- The reply to its open was slow, or the timeout is tiny, since it always uses a session that it has
+  just taken.
+- A leader's clock is fast, which expires sessions early.
+
+A client that gets no reply to its open sends another, so during an outage they can pile up in the
+leader's log. When a leader commits several of one client's opens at once, each makes a session, but it
+answers only the last. **The last one may have expired too,** as it does if the client was cut off for
+the rest of the outage, and then the edit is still refused.
+
 ## Keeping a client's edits in order
 
-Requests that are in flight together can overtake one another, so `remove 1` may run before the append
-that was given first. `window 1` prevents that, but takes about three times as long. The setting
-`ordered ann` keeps both the order and a full window, and `random --ordered` does that for every client,
-with the same steps as without it. An ordered client sends and retries just as others do, and the
-cluster keeps the order:
+Requests that are in flight together run in the order that they reach the log, so `remove 1` may run
+before the append that was given first. `window 1` prevents that, but takes about three times as long.
+The setting `ordered ann` keeps both the order and a full window, and `random --ordered` does that for
+every client, with the same steps as without it. An ordered client sends and retries just as others do,
+and the cluster keeps the order:
 
 - A request is early if a lower-numbered request of its session hasn't run. An edit that was out of
   range has run. Nothing waits for an earlier session or another client.
@@ -107,62 +227,36 @@ The summary gives the session's state as `closed at 5 on n1 n2 n3`. A close isn'
 number, and the totals don't count it. It ends only the client's latest session: one that the client
 left after a quiet, or a spare one from a repeated open, still has to expire. `random` makes up no closes.
 
-## When a first try can be refused
+## Limits
 
-A client that has had no edit waiting or in flight for half its timeout opens a new session for its next
-one. So if a script has only edits, closes and waits, and a timeout of 200 ms or more, every edit runs.
-But the cluster can't tell a first try from a retry, and still refuses one whose session has expired by
-the time that it reaches the log. That can happen when:
+**Some faults cost edits, or stop a run.**
+- `deafen` on the leader can stop all work until `heal`. The leader doesn't step down, and its heartbeats
+  hold off an election. Sessions may expire because of that wait.
+- With about 800 nodes or more, an election can fail, and the run then ends as stuck.
+- With 7 of 15 nodes down, a session can expire while its client looks for the leader, since the client
+  waits 300 ms at each node that doesn't answer.
 
-- a fault holds up the edit, or those ahead of it in the client's window
-- the client's last verdict was slow to arrive, since its quiet counts only from when it heard that
-- the reply to its open was slow, or the timeout is tiny, since it always uses a session that it has
-  just taken
-- a leader's clock is fast, which expires sessions early
+**Large runs take time and memory.** The times are rough, and depend on the machine.
+- Logs are never compacted, so memory grows with the run, and a restart takes longer as it goes on.
+- 100,000 requests take about 3 s and 200 MB. Time grows faster than that, as an insert or a remove
+  shifts the rest of the list, so 400,000 take about 35 s.
+- Each request costs time in proportion to how many its client has in flight, so 10,000 at once take
+  about 20 s.
+- One follower with `delay n3 1h` makes 20,000 edits take about 30 s.
+- `random --requests 100000 --rounds 1000` takes about 20 s, and more rounds take longer.
+- An ordered client retries its held requests too, so on a lossy network it puts more copies in the log.
+- Each client costs some time in every simulated millisecond, busy or not, so 5,000 clients take about
+  5 s for each simulated minute. Live sessions cost little time, even 100,000 of them.
 
-A client that gets no reply to its open sends another, so during an outage they can pile up in the
-leader's log. When a leader commits several of one client's opens at once, each makes a session, but it
-answers only the last. **The last one may have expired too,** as it does if the client was cut off for
-the rest of the outage, and then the edit is still refused.
-
-## Scripts
-
-A script has its settings first, and then one step on each line. A word that begins with `#` starts a
-comment. The nodes are n1, n2 and so on. Every run begins by electing n1, and ends with `settle`.
-
-| Line | What it does |
-|-|-|
-| `clients ann bo` | Names the clients. |
-| `ordered ann bo` | Runs each of these clients' edits in the order given. They have to be named already. Repeats add up. |
-| `nodes 3`, `window 4`, `timeout 2s`, `seed 1` | The other settings, with their defaults. A client keeps up to `window` requests in flight, and its session may be idle for less than `timeout`. |
-| `ann append milk`, `ann insert 0 eggs`, `ann remove 0` | Gives a client an edit to send. Indexes count from 0. |
-| `ann close` | Has a client end its session, once its earlier edits have their verdicts. |
-| `wait 100ms` | Lets time pass. No other step does, apart from `settle`. |
-| `elect n2` | The node stands for election now, if it's running. It loses if its log is behind. |
-| `crash n1`, `restart n1` | A node keeps its term, its vote and its log, and rebuilds the rest. |
-| `clock n2 +1h` | Moves a node's clock, forward or back. |
-| `isolate ann`, `deafen n1` | Cuts off a client or a node, or just what's sent to it. |
-| `delay ann 1s` | What it sends takes that much longer than usual. This replaces its earlier `delay`. |
-| `partition n1 n2` | Cuts these nodes off from the other nodes. Clients reach both sides. Partitions add up. |
-| `heal` | Ends every `isolate`, `deafen`, `delay` and `partition`. |
-| `loss 10`, `repeat 10` | That percentage of messages is lost, or arrives again up to 3 s later. |
-| `settle` | Ends all network faults, restarts what's down, and waits until every request has a verdict, every close is answered and every replica has caught up. |
-
-**`deafen` on the leader can stop all work until `heal`.** It doesn't step down, and its heartbeats hold
-off an election. Sessions may expire because of that wait.
-
-Logs are never compacted, so memory grows with the run, and a restart takes longer as it goes on.
-100,000 requests take about 3 s and 200 MB. Time grows faster than that, as an insert or a remove
-shifts the rest of the list: 400,000 take about 35 s. Each request also costs time in proportion to
-how many its client has in flight, so 10,000 at once take about 20 s. An ordered client retries its
-held requests too, so on a lossy network it puts more copies in the log. Live sessions cost little
-time, even 100,000 of them. Each client costs some in every simulated millisecond, busy or not: 5,000
-clients take about 5 s for each simulated minute.
+**A script can't say everything.**
+- There is no quoting, so an item ends before a word that begins with `#`.
+- A script's clock shifts may add up to 10,000 years, which keeps timestamps in their range. Other sizes
+  and durations have no limits. An absurd `--clients`, `--nodes` or `--requests` runs out of memory, and
+  `delay ann 1y` takes about an hour.
 
 ## What's proved, and what's only tested
 
-A client sends an *open* to get a session. A request's *verdict* is that it was executed, replayed or
-refused. A *receipt* is a client's report of the requests whose replies it no longer needs.
+A proof covers every input. `stet prove` checks the proofs, and `stet test --scripts` runs the tests.
 
 **Proved of the log,** for a cluster of any size, whatever the crashes, clocks and timers, and however
 its messages are lost, repeated or delayed (src/replicas.stet and src/cluster.stet):
@@ -179,8 +273,8 @@ its messages are lost, repeated or delayed (src/replicas.stet and src/cluster.st
   only if that candidate's log is as new as its own. One that accepts an append then has just the
   entries that were sent. src/raft.stet has all the rules that a node is proved to keep.
 
-**Proved of the list and the session table,** for any log whatever (src/machine.stet,
-src/promises.stet and src/replay.stet):
+**Proved of the list and the session table,** for any log whatever (src/machine.stet and the
+modules that it uses, src/promises.stet and src/replay.stet):
 - A request changes the list at most once, held or not, and nothing else changes it.
 - A replayed answer equals the original.
 - A saved reply is kept until a receipt in the log covers it or its session ends, and is freed then.
@@ -245,8 +339,7 @@ should be.
 
 **Only tested:**
 - A leader is elected and every request gets a verdict once the faults end, or while just a minority of
-  the nodes is down, isolated or partitioned off. With about 800 nodes or more, the election can fail
-  (see REVIEWS.md).
+  the nodes is down, isolated or partitioned off. "Limits" gives the exception, for a very large cluster.
 - A leader sends the replies to all the requests that its entry releases.
 - Of one client's opens that commit together, a leader answers just the last. With the default
   timeout and up to five nodes, an edit that waits out an outage for its session then runs, so long as
@@ -259,17 +352,25 @@ should be.
 - The log's time is never ahead of the fastest that any clock has been, and slow clocks don't hold it
   back.
 - A quiet cluster still expires its sessions, and keeps at most a window of replies for each.
-- The audit itself, the scripts, the trace and the summary. Whole runs are compared with a plain model
-  that forgets nothing.
+- The audit itself, the reading of scripts, the trace and the summary are only tested. Whole runs are
+  compared with a plain model that forgets nothing.
 
 ## The code
 
-| In src/ | |
+| In src/ | What it holds |
 |-|-|
-| edits, receipts, deadlines, machine | The replicated state: the list and the session table |
-| node, client | The rules that each one follows. They do no input or output |
-| replicas | All the nodes together, and the claims that they agree |
-| raft, replay, promises, safety/ | Only for the proofs: what a node may do, what a log gives, and why that's safe |
-| network, cluster, simulation, audit, watchdog | The simulated world, and the checks on it |
-| script, chaos | Reading a script, or making one up |
-| main, trace, summary, words | The command and its output |
+| commands, edits, receipts | These say what a log entry can ask for, and what can come of it. |
+| machine, session_table, session, deadlines | These are the replicated state, which is the list and the sessions. |
+| node, client | These are the rules that each one follows. They do no input or output. |
+| replicas | This is all the nodes together, with the claims that they agree. |
+| raft, replay, promises, machine_lemmas, safety/ | These are only for the proofs. They say what a node may do, what a log gives, and why that's safe. |
+| network, cluster, simulation, audit, watchdog | These are the simulated world, and the checks on it. |
+| script, chaos | One reads a script, and the other makes one up. |
+| main, trace, summary, words | These are the command and its output. |
+
+A module's tests are beside it, in its .tests file, and src/model.tests has the plain model. A test of
+what the command prints goes in its topic's file in src/end_to_end/, and uses the helpers in
+src/main.tests. The scripts in test/ run the built program, for large sizes and for speed.
+
+The spec functions, the audit and the plain model may look like the code that they check. Keep them apart
+from it, or one slip would change both.
