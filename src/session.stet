@@ -44,6 +44,10 @@ pub fn Session.hear(edit self, id: SessionId, receipt: Receipt, now: Moment) -> 
         and receipt.covers(request.number))
   }
 
+  claim every number: Int {
+    @received.covers(number) == ((old @received).covers(number) or receipt.covers(number))
+  }
+
   @last_heard = now
   @received.merge(receipt)
   freed = @replies.keys().filter(number => receipt.covers(number))
